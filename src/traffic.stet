@@ -1,0 +1,90 @@
+// How often each key is looked up, and how often a lookup misses in each gap.
+
+// A number of lookups, whether they were counted or estimated.
+pub type Weight = Int where it >= 0
+
+// Where a lookup ends. Gap i is just before key i, and one more gap follows the last key.
+pub type Place = key(Size) | gap(Size)
+
+// Places are numbered in order: gap 0, key 0, gap 1, and so on.
+pub fn Place.slot(self) -> Int {
+  match self {
+    :gap(index) => 2 * index
+    :key(index) => 2 * index + 1
+  }
+}
+
+// There's a weight for each slot, so a run of keys and the gaps around them is one slice.
+pub type Traffic { pub readonly weights: List<Weight>, pub readonly total: Weight }
+  claim @weights.size % 2 == 1
+  claim @total == @weights.sum()
+
+pub fn Traffic.new(keys: [Weight], gaps: [Weight]) -> Traffic {
+  require gaps.size == keys.size + 1
+  claim result.key_count() == keys.size
+  claim every i, weight in keys { result.weights[2 * i + 1] == weight }
+  claim every i, weight in gaps { result.weights[2 * i] == weight }
+
+  weights = List.filled_by(keys.size + gaps.size, slot => if slot % 2 == 0 {
+    gaps[slot / 2]
+  } else {
+    keys[slot / 2]
+  })
+
+  Traffic { weights, total: weights.sum() }
+}
+
+pub fn Traffic.key_count(self) -> Size { @weights.size / 2 }
+
+pub fn Traffic.add(edit self, place: Place, weight: Weight) {
+  require place.slot() < @weights.size
+  claim @weights == (old @weights).with_item_at(place.slot(), old @weights[place.slot()] + weight)
+  claim @total == old @total + weight
+
+  @weights[place.slot()] += weight
+  @total += weight
+}
+
+// Puts a new key in a gap. Nothing says where in the gap its misses fell, so each side gets half.
+pub fn Traffic.insert_key(edit self, gap: Size, weight: Weight) {
+  require gap <= @key_count()
+  claim is_split(old @weights, @weights, gap, weight)
+  claim @total == old @total + weight
+
+  slot = 2 * gap
+  upper_half = @weights[slot] / 2
+  @weights[slot] -= upper_half
+  @weights.insert(slot + 1, weight)
+  @weights.insert(slot + 2, upper_half)
+  @total += weight
+}
+
+// Joins the gaps around a key. Its hits would now be misses there, so its own weight goes in too.
+pub fn Traffic.remove_key(edit self, key: Size) {
+  require key < @key_count()
+  claim is_joined(old @weights, @weights, key)
+  claim @total == old @total
+
+  slot = 2 * key
+  gap_after = @weights.remove(slot + 2)
+  key_weight = @weights.remove(slot + 1)
+  @weights[slot] += key_weight + gap_after
+}
+
+// Whether a gap's weight was shared evenly around a new key, with all else left alone.
+pub spec fn is_split(before: [Int], after: [Int], gap: Int, key_weight: Int) -> Bool {
+  slot = 2 * gap
+  0 <= slot < before.size
+    and after
+      == before[..slot]
+        + [(before[slot] + 1) / 2, key_weight, before[slot] / 2]
+        + before[slot + 1..]
+}
+
+// Whether a key's weight and those on either side became one gap's, with all else left alone.
+pub spec fn is_joined(before: [Int], after: [Int], key: Int) -> Bool {
+  slot = 2 * key
+  0 <= slot < before.size - 2
+    and after
+      == before[..slot] + [before[slot] + before[slot + 1] + before[slot + 2]] + before[slot + 3..]
+}
