@@ -1,0 +1,82 @@
+// The shape of a binary search tree. It knows the keys only by their positions in sorted order.
+
+import ./order { Order }
+import ./traffic { Place, Traffic }
+
+// The nodes are listed in preorder, each as the size of its left subtree. So every subtree is a
+// slice: its root, then its left subtree, then its right.
+pub type Shape { pub readonly nodes: List<Size> }
+  claim is_tree(@nodes)
+
+pub data Search { place: Place, comparisons: Size }
+
+pub fn Shape.empty() -> Shape { Shape { nodes: [] } }
+
+// Returns the tree whose root has these two subtrees.
+pub fn Shape.join(take left: Shape, right: Shape) -> Shape {
+  claim result.nodes == [old left.nodes.size] + old left.nodes + right.nodes
+
+  var nodes = take left.nodes
+  nodes.insert(0, nodes.size)
+  nodes.extend(right.nodes)
+  Shape { nodes }
+}
+
+pub fn Shape.key_count(self) -> Size { @nodes.size }
+
+// Follows the tree from its root. `order_at(i)` compares the wanted key with key i.
+pub fn Shape.search(self, order_at: fn(Size) -> Order) -> Search {
+  claim result.place.slot() <= 2 * @key_count()
+  claim result.comparisons == depth(@nodes, result.place.slot())
+  claim match result.place {
+    :key(i) => order_at(i) == :equal
+    :gap(i) =>
+      (i == 0 or order_at(i - 1) == :greater) and (i == @key_count() or order_at(i) == :less)
+  }
+
+  var subtree = @nodes[..], first: Size = 0, comparisons: Size = 0
+  while not subtree.is_empty() {
+    invariant is_tree(subtree) and first + subtree.size <= @nodes.size
+    invariant comparisons + subtree.size <= @nodes.size
+    invariant first == 0 or order_at(first - 1) == :greater
+    invariant first + subtree.size == @nodes.size or order_at(first + subtree.size) == :less
+    invariant every slot in 2 * first..=2 * (first + subtree.size) {
+      depth(@nodes, slot) == comparisons + depth(subtree, slot - 2 * first)
+    }
+
+    left_size = subtree[0]
+    comparisons += 1
+    match order_at(first + left_size) {
+      :equal => return Search { place: :key(first + left_size), comparisons }
+      :less => subtree = subtree[1..1 + left_size]
+      :greater => {
+        first += left_size + 1
+        subtree = subtree[1 + left_size..]
+      }
+    }
+  }
+
+  Search { place: :gap(first), comparisons }
+}
+
+pub spec fn is_tree(nodes: [Int]) -> Bool {
+  decreases nodes.size
+
+  left_size = nodes.first() else return true
+  0 <= left_size < nodes.size
+    and is_tree(nodes[1..1 + left_size])
+    and is_tree(nodes[1 + left_size..])
+}
+
+// The number of comparisons in a search that ends at a slot.
+pub spec fn depth(nodes: [Int], slot: Int) -> Int {
+  decreases nodes.size
+  claim 0 <= result <= nodes.size
+
+  left_size = nodes.first() else return 0
+  if not (0 <= left_size < nodes.size) { return 0 }
+  root = 2 * left_size + 1
+  if slot == root { return 1 }
+  if slot < root { return 1 + depth(nodes[1..1 + left_size], slot) }
+  1 + depth(nodes[1 + left_size..], slot - root - 1)
+}
