@@ -1,15 +1,5 @@
+import ./helpers { search_for, shape_of }
 import ./order
-
-// Each pick chooses a root, so generated picks reach trees of every shape.
-pub fn shape_of(picks: [u8]) -> Shape {
-  pick = picks.first() else return Shape.empty()
-  left_size = Int(pick) % picks.size
-  Shape.join(shape_of(picks[1..1 + left_size]), shape_of(picks[1 + left_size..]))
-}
-
-pub fn search_for(shape: Shape, slot: Int) -> Search {
-  shape.search(index => order.natural(slot, 2 * index + 1))
-}
 
 test "a search makes one comparison for each node on its path" {
   shape = shape_of([1, 0, 0, 0])  // Key 1 is the root, and key 3 hangs below key 2.

@@ -71,6 +71,39 @@ pub fn Traffic.remove_key(edit self, key: Size) {
   @weights[slot] += key_weight + gap_after
 }
 
+// Item i is the weight of all the slots before slot i.
+pub fn Traffic.running_totals(self) -> List<Weight> {
+  claim are_running_totals(result, @weights)
+
+  var totals: List<Weight> = [0]
+  for slot, weight in @weights {
+    invariant are_running_totals(totals, @weights[..slot])
+
+    totals.push(totals[slot] + weight)
+  }
+
+  totals
+}
+
+// The weight of the keys low..high, with the gaps between them and on either side.
+pub fn run_weight(totals: [Weight], low: Size, high: Size) -> Int {
+  totals[2 * high + 1] - totals[2 * low]
+}
+
+// What `run_weight` works out, in terms of the weights themselves.
+pub spec fn weight_of_run(weights: [Int], low: Int, high: Int) -> Int {
+  weight_before(weights, 2 * high + 1) - weight_before(weights, 2 * low)
+}
+
+pub spec fn weight_before(weights: [Int], slot: Int) -> Int {
+  weights[..max(0, min(slot, weights.size))].sum()
+}
+
+pub spec fn are_running_totals(totals: [Int], weights: [Int]) -> Bool {
+  totals.size == weights.size + 1
+    and every slot, total in totals { total == weight_before(weights, slot) }
+}
+
 // Whether a gap's weight was shared evenly around a new key, with all else left alone.
 pub spec fn is_split(before: [Int], after: [Int], gap: Int, key_weight: Int) -> Bool {
   slot = 2 * gap
