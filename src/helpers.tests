@@ -28,3 +28,7 @@ pub fn measured_cost(shape: Shape, traffic: Traffic) -> i128 {
   for slot, weight in traffic.weights { cost += i128(weight) * search_for(shape, slot).comparisons }
   cost
 }
+
+pub fn height(shape: Shape) -> Int {
+  List.filled_by(shape.key_count() + 1, gap => search_for(shape, 2 * gap).comparisons).max() else 0
+}
