@@ -1,0 +1,64 @@
+fn tens(count: Size) -> List<(Int, Text)> { List.filled_by(count, i => (10 * (i + 1), "#{i + 1}")) }
+
+test "lookups are counted for the key that they hit or the gap where they miss" {
+  var map = DemandMap.of(tens(3))
+  expect map.get(30) == "#3" and map.has(30)
+  expect map.get(15) is none and not map.has(99)
+  expect map.weights() == Weights { keys: [1, 1, 3], gaps: [0, 1, 0, 1] }
+  expect map.stats().hits == 2 and map.stats().misses == 2 and map.stats().comparisons == 8
+}
+
+test "a peek isn't counted" {
+  map = DemandMap.of(tens(3))
+  expect map.peek(10) == "#1" and map.peek(11) is none
+  expect map.weights() == Weights { keys: [1, 1, 1], gaps: [0, 0, 0, 0] }
+}
+
+test "a value can be changed in place" {
+  var map = DemandMap.of(tens(1))
+  if edit map.get(10) is some(value) { value.add("!") }
+  expect map.peek(10) == "#1!"
+}
+
+test "a heavy key or gap is quick to reach" {
+  by_key = DemandMap.of(tens(7), Weights { keys: [100, 1, 1, 1, 1, 1, 1] })
+  by_gap = DemandMap.of(tens(7), Weights { gaps: [0, 0, 0, 0, 0, 0, 0, 100] })
+  expect by_key.comparisons_for(10) == 1 and by_gap.comparisons_for(71) == 1
+}
+
+test "a build is labeled approximate above the size limit" {
+  options = Options { exact_limit: 5 }
+  expect DemandMap.of(tens(5), options: options).stats().last_build == :exact
+  expect DemandMap.of(tens(6), options: options).stats().last_build == :approximate
+}
+
+test "an empty map counts its misses" {
+  var map = DemandMap.of(tens(0))
+  expect map.get(1) is none and map.weights() == Weights { keys: [], gaps: [1] }
+}
+
+test "keys have to ascend" {
+  expect DemandMap.of([(1, 0), (3, 0), (2, 0)]) fails OutOfOrder { position: 2 }
+  expect DemandMap.of([(1, 0), (1, 0)]) fails OutOfOrder { position: 1 }
+}
+
+test "weights are checked" {
+  expect DemandMap.of(tens(2), Weights { keys: [1] }) fails WeightError.wrong_key_count
+  expect DemandMap.of(tens(2), Weights { gaps: [1, 1] }) fails WeightError.wrong_gap_count
+  expect DemandMap.of(tens(1), Weights { keys: [-1] }) fails WeightError.negative
+  expect DemandMap.of(tens(1), Weights { gaps: [0, -1] }) fails WeightError.negative
+  expect DemandMap.of(tens(1), Weights { gaps: [1 << 62, 0] }) fails WeightError.too_heavy
+  expect DemandMap.of(tens(2), Weights {
+    keys: [Int.max_value(), Int.max_value()],
+  }) fails WeightError.too_heavy
+
+  var heaviest = DemandMap.of(tens(1), Weights { keys: [1 << 62] })
+  expect heaviest.has(10)
+}
+
+fn ignoring_case(a: Text, b: Text) -> Order { natural_order(a.lower_ascii(), b.lower_ascii()) }
+
+test "keys can have an order of the user's own" {
+  var map = DemandMap<Text, Int>.ordered_by(ignoring_case, [("apple", 1), ("Banana", 2)])
+  expect map.get("BANANA") == 2 and map.get("Apricot") is none
+}

@@ -1,0 +1,72 @@
+// Weights in the form that a user gives and gets them.
+
+import ./traffic { Traffic, Weight }
+
+// The other half of an Int's range is left for the lookups that will be counted.
+pub const max_total_weight = 1 << 62
+
+// How many lookups to expect. Each one that's counted later adds 1.
+pub data Weights {
+  // One for each key. If it's left out, each key weighs 1.
+  keys: List<Int>? = none,
+
+  // One for the gap before each key, and one for the gap after the last. If it's left out, each
+  // gap weighs 0.
+  gaps: List<Int>? = none,
+}
+
+pub type WeightError = wrong_key_count | wrong_gap_count | negative | too_heavy
+
+WeightError is Shown {
+  fn text(self) -> Text {
+    match self {
+      :wrong_key_count => "there has to be one key weight for each key"
+      :wrong_gap_count => "there has to be one more gap weight than there are keys"
+      :negative => "a weight can't be negative"
+      :too_heavy => "the weights add up to more than 2^62"
+    }
+  }
+}
+
+pub fn to_traffic(weights: Weights, key_count: Size) -> Traffic fails WeightError {
+  claim if succeeds {
+    result.key_count() == key_count and is_as_given(result, weights)
+  }
+
+  keys = weights.keys else List.filled(key_count, 1)
+  gaps = weights.gaps else List.filled(key_count + 1, 0)
+  if keys.size != key_count { fail :wrong_key_count }
+  if gaps.size != key_count + 1 { fail :wrong_gap_count }
+  if keys.any(weight => weight < 0) or gaps.any(weight => weight < 0) { fail :negative }
+  if keys.sum(weight => i128(weight)) + gaps.sum(weight => i128(weight)) > max_total_weight {
+    fail :too_heavy
+  }
+
+  Traffic.new(keys.map(weight => Weight(weight)), gaps.map(weight => Weight(weight)))
+}
+
+pub fn from_traffic(traffic: Traffic) -> Weights {
+  claim result.keys is not none and result.gaps is not none and is_as_given(traffic, result)
+
+  Weights {
+    keys: List.filled_by(traffic.key_count(), i => Int(traffic.weights[2 * i + 1])),
+    gaps: List.filled_by(traffic.key_count() + 1, i => Int(traffic.weights[2 * i])),
+  }
+}
+
+pub spec fn is_as_given(traffic: Traffic, weights: Weights) -> Bool {
+  key_count = traffic.weights.size / 2
+  keys_match = match weights.keys {
+    some(keys) => keys.size == key_count
+      and every i, weight in keys { traffic.weights[2 * i + 1] == weight }
+    none => every i in 0..key_count { traffic.weights[2 * i + 1] == 1 }
+  }
+
+  gaps_match = match weights.gaps {
+    some(gaps) => gaps.size == key_count + 1
+      and every i, weight in gaps { traffic.weights[2 * i] == weight }
+    none => every i in 0..key_count + 1 { traffic.weights[2 * i] == 0 }
+  }
+
+  keys_match and gaps_match
+}
