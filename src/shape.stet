@@ -1,5 +1,7 @@
 // The shape of a binary search tree. It knows the keys only by their positions in sorted order.
 
+part proofs/shape
+
 import ./order { Order }
 import ./traffic { Place, Traffic }
 
@@ -59,6 +61,67 @@ pub fn Shape.search(self, order_at: fn(Size) -> Order) -> Search {
   Search { place: :gap(first), comparisons }
 }
 
+// Hangs a new key in a gap, and returns its depth. No other key moves.
+pub fn Shape.insert_key(edit self, gap: Size) -> Size {
+  require gap <= @key_count()
+  claim @nodes == with_leaf(old @nodes, gap) and @key_count() == (old self).key_count() + 1
+
+  proof leaf_keeps_tree(@nodes, gap)
+
+  var at: Size = 0, size = @nodes.size, target = gap, levels: Size = 1
+  while size > 0 {
+    invariant target <= size and at + size <= @nodes.size and is_tree(@nodes[at..at + size])
+    invariant @nodes[..at] + with_leaf(@nodes[at..at + size], target) + @nodes[at + size..]
+      == with_leaf(old @nodes, gap)
+
+    left_size = @nodes[at]
+    levels += 1
+    if target <= left_size {
+      @nodes[at] += 1
+      at += 1
+      size = left_size
+    } else {
+      at += left_size + 1
+      size -= left_size + 1
+      target -= left_size + 1
+    }
+  }
+
+  @nodes.insert(at, 0)
+  levels
+}
+
+// Takes a key out. If it has two children, the key before it moves up, so no key gets deeper.
+pub fn Shape.remove_key(edit self, key: Size) {
+  require key < @key_count()
+  claim @nodes == without_key(old @nodes, key) and @key_count() == (old self).key_count() - 1
+
+  proof removal_keeps_tree(@nodes, key)
+
+  var at: Size = 0, size = @nodes.size, target = key
+  loop {
+    invariant target < size and at + size <= @nodes.size and is_tree(@nodes[at..at + size])
+    invariant @nodes[..at] + without_key(@nodes[at..at + size], target) + @nodes[at + size..]
+      == without_key(old @nodes, key)
+    decreases size
+
+    left_size = @nodes[at]
+    if target == left_size and (left_size == 0 or left_size == size - 1) { break }
+    if target <= left_size {
+      @nodes[at] -= 1
+      at += 1
+      size = left_size
+      target = min(target, left_size - 1)
+    } else {
+      at += left_size + 1
+      size -= left_size + 1
+      target -= left_size + 1
+    }
+  }
+
+  _ = @nodes.remove(at)
+}
+
 pub spec fn is_tree(nodes: [Int]) -> Bool {
   decreases nodes.size
 
@@ -79,4 +142,33 @@ pub spec fn depth(nodes: [Int], slot: Int) -> Int {
   if slot == root { return 1 }
   if slot < root { return 1 + depth(nodes[1..1 + left_size], slot) }
   1 + depth(nodes[1 + left_size..], slot - root - 1)
+}
+
+// What `insert_key` makes of a tree.
+pub spec fn with_leaf(nodes: [Int], gap: Int) -> [Int] {
+  decreases nodes.size
+  claim result.size == nodes.size + 1
+
+  left_size = nodes.first() else return [0]
+  if not (0 <= left_size < nodes.size) { return nodes + [0] }
+  left = nodes[1..1 + left_size]
+  right = nodes[1 + left_size..]
+  if gap <= left_size { return [left_size + 1] + with_leaf(left, gap) + right }
+  [left_size] + left + with_leaf(right, gap - left_size - 1)
+}
+
+// What `remove_key` makes of a tree.
+pub spec fn without_key(nodes: [Int], key: Int) -> [Int] {
+  decreases nodes.size
+
+  left_size = nodes.first() else return []
+  if not (0 <= left_size < nodes.size) { return nodes[1..] }
+  left = nodes[1..1 + left_size]
+  right = nodes[1 + left_size..]
+  if key == left_size and (left.size == 0 or right.size == 0) { return nodes[1..] }
+  if key <= left_size {
+    return [left_size - 1] + without_key(left, min(key, left_size - 1)) + right
+  }
+
+  [left_size] + left + without_key(right, key - left_size - 1)
 }

@@ -23,3 +23,32 @@ test "a search reaches each place, and counts the comparisons that it really mad
     expect found.place.slot() == slot and found.comparisons == calls
   }
 }
+
+fn key_depths(shape: Shape) -> List<Int> {
+  List.filled_by(shape.key_count(), key => Int(search_for(shape, 2 * key + 1).comparisons))
+}
+
+test "a new key hangs in its gap, and no other key moves" (picks: [u8], pick: u8) {
+  var shape = shape_of(picks), expected = key_depths(shape)
+  gap = Int(pick) % (picks.size + 1)
+  expected.insert(gap, search_for(shape, 2 * gap).comparisons + 1)
+  expect shape.insert_key(gap) == expected[gap]
+  expect key_depths(shape) == expected
+}
+
+test "removing a key makes no other key deeper" (picks: [u8], root: u8, pick: u8) {
+  var shape = shape_of([root].list() + picks), before = key_depths(shape)
+  key = Int(pick) % shape.key_count()
+  shape.remove_key(key)
+  _ = before.remove(key)
+  expect shape.key_count() == before.size
+  for i, levels in key_depths(shape) { expect levels <= before[i] }
+}
+
+test "removing a new key puts the tree back as it was" (picks: [u8], pick: u8) {
+  var shape = shape_of(picks)
+  gap = Int(pick) % (picks.size + 1)
+  _ = shape.insert_key(gap)
+  shape.remove_key(gap)
+  expect shape == shape_of(picks)
+}

@@ -1,0 +1,40 @@
+// Shows that inserting or removing a key leaves a tree.
+
+part of shape
+
+proof fn leaf_keeps_tree(nodes: [Int], gap: Int) {
+  require is_tree(nodes)
+  decreases nodes.size
+  claim is_tree(with_leaf(nodes, gap))
+
+  if nodes.first() is some(left_size) {
+    left = nodes[1..1 + left_size]
+    right = nodes[1 + left_size..]
+    leaf_keeps_tree(left, gap)
+    leaf_keeps_tree(right, gap - left_size - 1)
+    joined_is_tree(with_leaf(left, gap), right)
+    joined_is_tree(left, with_leaf(right, gap - left_size - 1))
+  }
+}
+
+proof fn removal_keeps_tree(nodes: [Int], key: Int) {
+  require is_tree(nodes) and 0 <= key < nodes.size
+  decreases nodes.size
+  claim is_tree(without_key(nodes, key)) and without_key(nodes, key).size == nodes.size - 1
+
+  left_size = nodes[0]
+  left = nodes[1..1 + left_size]
+  right = nodes[1 + left_size..]
+  if key > left_size {
+    removal_keeps_tree(right, key - left_size - 1)
+    joined_is_tree(left, without_key(right, key - left_size - 1))
+  } else if left_size > 0 {
+    removal_keeps_tree(left, min(key, left_size - 1))
+    joined_is_tree(without_key(left, min(key, left_size - 1)), right)
+  }
+}
+
+proof fn joined_is_tree(left: [Int], right: [Int]) {
+  require is_tree(left) and is_tree(right)
+  claim is_tree([left.size] + left + right)
+}
