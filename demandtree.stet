@@ -8,12 +8,14 @@ import ./src/index { Index, is_counted }
 import ./src/order
 import ./src/policy
 import ./src/shape { Search }
-import ./src/weights { from_traffic, is_as_given, to_traffic }
+import ./src/traffic { Place }
+import ./src/weights { from_traffic, is_as_given, max_total_weight, to_traffic }
 
 pub type Method = policy.Method
 pub type Options = policy.Options
 pub type Order = order.Order
 pub type Stats = index.Stats
+pub type Weight = traffic.Weight
 pub type WeightError = weights.WeightError
 pub type Weights = weights.Weights
 
@@ -70,8 +72,8 @@ pub fn DemandMap.ordered_by(
     }
   }
 
-  traffic = to_traffic(weights, entries.size)
-  DemandMap { entries, compare, index: Index.new(traffic, options) }
+  index = Index.new(to_traffic(weights, entries.size), options)
+  DemandMap { entries, compare, index }
 }
 
 pub fn DemandMap.size(self) -> Size { @entries.size }
@@ -106,6 +108,64 @@ fn DemandMap.look_up(edit self, key: K) -> Search {
 fn DemandMap.search(self, key: K) -> Search {
   @index.shape.search(position => @compare(key, @entries[position].0))
 }
+
+// Stores a value, and returns the one that it replaces. A new key starts with `weight`, and the two
+// gaps beside it share the weight of the gap that it splits. A key that's already there keeps its
+// own weight. It fails only if a new key would take the total weight above 2^62.
+pub fn DemandMap.insert(edit self, take key: K, take value: V, weight: Weight = 1) -> V?
+    fails WeightError {
+  claim if fails { identical(self, old self) }
+  claim fails
+    == ((old self).locate(old key) is :gap(_)
+      and (old self).total_weight() + weight > max_total_weight)
+  claim if succeeds {
+    @total_weight() == (old self).total_weight() + if result is none { weight } else { 0 }
+  }
+
+  match @locate(key) {
+    :key(position) => replace(edit @entries[position].1, value)
+    :gap(position) => {
+      if weight > max_total_weight - @total_weight() { fail :too_heavy }
+      @entries.insert(position, (key, value))
+      @index.insert_key(position, weight)
+      none
+    }
+  }
+}
+
+// Removes a key, and returns its value. Its weight and that of the gaps beside it go to the one gap
+// that's left, since lookups of that key will now miss there.
+pub fn DemandMap.remove(edit self, key: K) -> V? {
+  claim @total_weight() == (old self).total_weight()
+
+  :key(position) = @locate(key) else return none
+  @index.remove_key(position)
+  @entries.remove(position).1
+}
+
+// All the entries, in ascending order of key.
+pub fn DemandMap.entries(self) -> [(K, V)] { @entries }
+
+// The entries whose keys are at least `low` and less than `high`, in ascending order.
+pub fn DemandMap.range(self, low: K, high: K) -> [(K, V)] {
+  start = @rank(low)
+  @entries[start..max(start, @rank(high))]
+}
+
+// The number of keys that are less than this one, which is its position in `entries` if it's there.
+pub fn DemandMap.rank(self, key: K) -> Size {
+  @entries.partition_point(entry => @compare(entry.0, key) == :less)
+}
+
+// Finds a key by binary search. The tree is shaped for lookups, and a key that's being inserted or
+// removed may be far down it.
+fn DemandMap.locate(self, key: K) -> Place {
+  position = @rank(key)
+  is_there = position < @entries.size and @compare(@entries[position].0, key) == :equal
+  if is_there { :key(position) } else { :gap(position) }
+}
+
+pub fn DemandMap.total_weight(self) -> Weight { @index.traffic.total }
 
 pub fn DemandMap.stats(self) -> Stats { @index.stats }
 

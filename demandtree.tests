@@ -62,3 +62,30 @@ test "keys can have an order of the user's own" {
   var map = DemandMap<Text, Int>.ordered_by(ignoring_case, [("apple", 1), ("Banana", 2)])
   expect map.get("BANANA") == 2 and map.get("Apricot") is none
 }
+
+test "an insert splits its gap's weight, and a removal joins it again" {
+  var map = DemandMap.of(tens(2), Weights { keys: [4, 6], gaps: [1, 9, 2] })
+  expect map.insert(15, "new", weight: 3) is none
+  expect map.weights() == Weights { keys: [4, 3, 6], gaps: [1, 5, 4, 2] }
+  expect map.remove(15) == "new"
+  expect map.weights() == Weights { keys: [4, 6], gaps: [1, 12, 2] }
+}
+
+test "replacing a value or removing a missing key changes no weight" {
+  var map = DemandMap.of(tens(2))
+  expect map.insert(10, "new", weight: 50) == "#1" and map.remove(11) is none
+  expect map.peek(10) == "new" and map.weights() == Weights { keys: [1, 1], gaps: [0, 0, 0] }
+}
+
+test "a key that's too heavy is refused, and changes nothing" {
+  var map = DemandMap.of(tens(1))
+  expect map.insert(5, "new", weight: Int.max_value()) fails WeightError.too_heavy
+  expect map.size() == 1 and map.total_weight() == 1
+}
+
+test "a range has its low key and not its high one" {
+  map = DemandMap.of(tens(5))
+  expect map.range(20, 40).map(entry => entry.0) == [20, 30]
+  expect map.range(15, 99).size == 4 and map.range(40, 20).is_empty()
+  expect map.rank(5) == 0 and map.rank(30) == 2 and map.rank(51) == 5
+}

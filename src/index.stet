@@ -4,8 +4,8 @@
 import ./approximate
 import ./exact { is_cheapest }
 import ./policy { Method, Options }
-import ./shape { Search, Shape }
-import ./traffic { Place, Traffic }
+import ./shape { Search, Shape, with_leaf, without_key }
+import ./traffic { Place, Traffic, Weight, is_joined, is_split }
 
 // What has happened since the map was made. Weights that the user supplied aren't included.
 pub data Stats {
@@ -54,6 +54,26 @@ pub fn Index.record(edit self, search: Search) {
     :key(_) => @stats.hits += 1
     :gap(_) => @stats.misses += 1
   }
+}
+
+pub fn Index.insert_key(edit self, gap: Size, weight: Weight) {
+  require gap <= @shape.key_count()
+  claim is_split(old @traffic.weights, @traffic.weights, gap, weight)
+  claim @traffic.total == old @traffic.total + weight
+  claim @shape.nodes == with_leaf(old @shape.nodes, gap)
+
+  @traffic.insert_key(gap, weight)
+  _ = @shape.insert_key(gap)
+}
+
+pub fn Index.remove_key(edit self, key: Size) {
+  require key < @shape.key_count()
+  claim is_joined(old @traffic.weights, @traffic.weights, key)
+  claim @traffic.total == old @traffic.total
+  claim @shape.nodes == without_key(old @shape.nodes, key)
+
+  @traffic.remove_key(key)
+  @shape.remove_key(key)
 }
 
 // Whether one lookup was counted, at this place and no other.
