@@ -14,6 +14,7 @@ import ./src/weights { from_traffic, is_as_given, max_total_weight, to_traffic }
 pub type Method = policy.Method
 pub type Options = policy.Options
 pub type Order = order.Order
+pub type Report = index.Report
 pub type Stats = index.Stats
 pub type Weight = traffic.Weight
 pub type WeightError = weights.WeightError
@@ -163,6 +164,18 @@ fn DemandMap.locate(self, key: K) -> Place {
   position = @rank(key)
   is_there = position < @entries.size and @compare(@entries[position].0, key) == :equal
   if is_there { :key(position) } else { :gap(position) }
+}
+
+// Says what a rebuild would save, without making one. It takes as long as a rebuild does.
+pub fn DemandMap.report(self) -> Report { @index.report() }
+
+// Rebuilds the tree for the current weights, whatever the saving, and says what that saved. If an
+// approximate tree would cost more than the current one, the current one stays.
+pub fn DemandMap.rebuild(edit self) -> Report {
+  claim result == (old self).report() and result.saving == old @index.cost() - @index.cost()
+  claim identical(@entries, old @entries) and @index.traffic == old @index.traffic
+
+  @index.rebuild()
 }
 
 pub fn DemandMap.total_weight(self) -> Weight { @index.traffic.total }

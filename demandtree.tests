@@ -89,3 +89,37 @@ test "a range has its low key and not its high one" {
   expect map.range(15, 99).size == 4 and map.range(40, 20).is_empty()
   expect map.rank(5) == 0 and map.rank(30) == 2 and map.rank(51) == 5
 }
+
+test "a report says what a rebuild then saves" {
+  var map = DemandMap.of(tens(3))
+  for _ in 0..10 { _ = map.get(30) }
+  expected = Report {
+    method: :exact,
+    total_weight: 13,
+    current_cost: 25,
+    rebuilt_cost: 16,
+    saving: 9,
+  }
+
+  expect map.report() == expected and map.comparisons_for(30) == 2
+  expect map.rebuild() == expected and map.comparisons_for(30) == 1
+  expect map.report().saving == 0 and map.stats().rebuilds == 1
+}
+
+test "the label changes as the map crosses the size limit" {
+  var map = DemandMap.of(tens(2), options: Options { exact_limit: 2 })
+  _ = map.insert(5, "new")
+  expect map.rebuild().method == :approximate and map.stats().last_build == :approximate
+  _ = map.remove(5)
+  expect map.rebuild().method == :exact and map.stats().last_build == :exact
+}
+
+test "an approximation doesn't replace a better tree" {
+  weights = Weights { keys: List.filled_by(300, i => i * i % 101) }
+  var map = DemandMap.of(tens(300), weights, Options { exact_limit: 300 })
+  _ = map.insert(5, "new", weight: 0)
+  current_cost = map.report().current_cost
+  approximated = DemandMap.of(copy map.entries(), map.weights(), Options { exact_limit: 0 })
+  expect approximated.report().current_cost > current_cost
+  expect map.rebuild().saving == 0 and map.report().current_cost == current_cost
+}

@@ -2,6 +2,7 @@
 // what's proved here holds for every type of key.
 
 import ./approximate
+import ./cost { Cost, cost_of, weighted_depth }
 import ./exact { is_cheapest }
 import ./policy { Method, Options }
 import ./shape { Search, Shape, with_leaf, without_key }
@@ -12,8 +13,21 @@ pub data Stats {
   hits: Int = 0,
   misses: Int = 0,
   comparisons: Int = 0,  // Those that the hits and misses made.
+  rebuilds: Int = 0,
   last_build: Method,
 }
+
+// What a rebuild would save. A cost is the sum of each key's and each gap's weight, times the
+// comparisons that it takes to get there.
+pub data Report {
+  method: Method,
+  total_weight: Weight,
+  current_cost: Cost,
+  rebuilt_cost: Cost,
+  saving: Cost,
+}
+
+type Plan { shape: Shape, report: Report }
 
 pub type Index {
   pub readonly shape: Shape,
@@ -75,6 +89,52 @@ pub fn Index.remove_key(edit self, key: Size) {
   @traffic.remove_key(key)
   @shape.remove_key(key)
 }
+
+pub fn Index.report(self) -> Report { @plan().report }
+
+pub fn Index.rebuild(edit self) -> Report {
+  claim result == (old self).report() and @traffic == old @traffic
+  claim result.current_cost == (old self).cost() and result.rebuilt_cost == @cost()
+  claim result.saving == (old self).cost() - @cost() and result.saving >= 0
+  claim @stats.last_build == result.method
+  claim (result.method == :exact) == (@shape.key_count() <= @options.exact_limit)
+  claim if result.method == :exact { is_cheapest(@shape, @traffic) }
+
+  Plan { shape, report } = @plan()
+  @adopt(shape, report.method)
+  report
+}
+
+fn Index.plan(self) -> Plan {
+  claim result.shape.key_count() == @shape.key_count()
+  claim result.report.method == @options.method_for(@shape.key_count())
+  claim result.report.total_weight == @traffic.total and result.report.current_cost == @cost()
+  claim result.report.rebuilt_cost == weighted_depth(result.shape.nodes, @traffic.weights)
+  claim result.report.saving == result.report.current_cost - result.report.rebuilt_cost
+  claim result.report.saving >= 0
+  claim if result.report.method == :exact { is_cheapest(result.shape, @traffic) }
+
+  method = @options.method_for(@shape.key_count())
+  current_cost = cost_of(@shape, @traffic)
+  var shape = build(@traffic, method), rebuilt_cost = cost_of(shape, @traffic)
+
+  // An approximation can be worse than the tree that's already there.
+  if rebuilt_cost > current_cost { (shape, rebuilt_cost) = (@shape, current_cost) }
+
+  saving = current_cost - rebuilt_cost
+  report = Report { method, total_weight: @traffic.total, current_cost, rebuilt_cost, saving }
+  Plan { shape, report }
+}
+
+fn Index.adopt(edit self, take shape: Shape, method: Method) {
+  require shape.key_count() == @shape.key_count()
+
+  @shape = shape
+  @stats.last_build = method
+  @stats.rebuilds += 1
+}
+
+pub spec fn Index.cost(self) -> Int { weighted_depth(@shape.nodes, @traffic.weights) }
 
 // Whether one lookup was counted, at this place and no other.
 pub spec fn is_counted(before: Index, after: Index, place: Place) -> Bool {
