@@ -14,8 +14,10 @@ import ./src/weights { from_traffic, is_as_given, max_total_weight, to_traffic }
 pub type Method = policy.Method
 pub type Options = policy.Options
 pub type Order = order.Order
+pub type Percent = policy.Percent
 pub type Report = index.Report
 pub type Stats = index.Stats
+pub type Threshold = policy.Threshold
 pub type Weight = traffic.Weight
 pub type WeightError = weights.WeightError
 pub type Weights = weights.Weights
@@ -99,7 +101,7 @@ pub fn DemandMap.comparisons_for(self, key: K) -> Size { @search(key).comparison
 
 fn DemandMap.look_up(edit self, key: K) -> Search {
   claim result == (old self).search(key) and is_counted(old @index, @index, result.place)
-  claim identical(@entries, old @entries)
+  claim identical(@entries, old @entries) and @index.is_kept_or_justified(old @index.shape.nodes)
 
   search = @search(key)
   @index.record(search)

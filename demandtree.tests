@@ -123,3 +123,49 @@ test "an approximation doesn't replace a better tree" {
   expect approximated.report().current_cost > current_cost
   expect map.rebuild().saving == 0 and map.report().current_cost == current_cost
 }
+
+// With three keys, n lookups of the last make the cost 5 + 2n. A rebuild would save n - 1.
+fn lookups_until_rebuilt(rebuild_above: Threshold) -> Int? {
+  var map = DemandMap.of(tens(3), options: Options { rebuild_above, review_every: 1 })
+  for lookups in 1..=1000 {
+    expect map.get(30) == "#3"
+    if map.stats().rebuilds > 0 { return lookups }
+  }
+
+  none
+}
+
+test "a saving has to exceed the threshold, and not just reach it" {
+  expect lookups_until_rebuilt(:comparisons(0)) == 2
+  expect lookups_until_rebuilt(:comparisons(10)) == 12
+  expect lookups_until_rebuilt(:percent(0)) == 2
+  expect lookups_until_rebuilt(:percent(40)) == 16  // After 15, it would save just 14 of 35.
+  expect lookups_until_rebuilt(:percent(100)) is none
+  expect lookups_until_rebuilt(:manual) is none
+}
+
+test "a saving is noticed at the next review" {
+  (review_every, lookups) = each((some(Size(40)), 20), (none, 500))
+  var map = DemandMap.of(tens(3), options: Options { review_every })
+  for _ in 1..lookups { _ = map.has(30) }
+  expect map.stats().rebuilds == 0
+  _ = map.has(30)
+  expect map.stats().rebuilds == 1 and map.comparisons_for(30) == 1
+}
+
+test "the map follows its traffic when that moves" {
+  var map = DemandMap.of(tens(100), options: Options { exact_limit: each(0, 100) })
+  for _ in 0..2000 { _ = map.has(10) }
+  expect map.comparisons_for(10) == 1
+
+  // The last gap moves up below key 10, and then above it once it's the heavier of the two.
+  for _ in 0..20_000 { _ = map.has(1001) }
+  expect map.comparisons_for(1001) == 1 and map.stats().rebuilds == 3
+}
+
+test "keys that are inserted in order don't stay a chain" {
+  var map = DemandMap.of(tens(0))
+  for key in 0..200 { _ = map.insert(key, "") }
+  for key in 0..5000 { _ = map.has(key % 200) }
+  expect List.filled_by(200, key => map.comparisons_for(key)).max() == 8
+}

@@ -4,7 +4,7 @@
 import ./approximate
 import ./cost { Cost, cost_of, weighted_depth }
 import ./exact { is_cheapest }
-import ./policy { Method, Options }
+import ./policy { Method, Options, saves_enough }
 import ./shape { Search, Shape, with_leaf, without_key }
 import ./traffic { Place, Traffic, Weight, is_joined, is_split }
 
@@ -34,6 +34,7 @@ pub type Index {
   pub readonly traffic: Traffic,
   pub readonly options: Options,
   pub readonly stats: Stats,
+  comparisons_since_review: Int = 0,
 }
   claim @shape.key_count() == @traffic.key_count()
 
@@ -61,6 +62,7 @@ pub fn Index.record(edit self, search: Search) {
   require search.place.slot() < @traffic.weights.size
   claim is_counted(old self, self, search.place)
   claim @stats.comparisons == old @stats.comparisons + search.comparisons
+  claim @is_kept_or_justified(old @shape.nodes) and @options == old @options
 
   @traffic.add(search.place, 1)
   @stats.comparisons += search.comparisons
@@ -68,23 +70,28 @@ pub fn Index.record(edit self, search: Search) {
     :key(_) => @stats.hits += 1
     :gap(_) => @stats.misses += 1
   }
+
+  @review_if_due(search.comparisons)
 }
 
 pub fn Index.insert_key(edit self, gap: Size, weight: Weight) {
   require gap <= @shape.key_count()
   claim is_split(old @traffic.weights, @traffic.weights, gap, weight)
   claim @traffic.total == old @traffic.total + weight
-  claim @shape.nodes == with_leaf(old @shape.nodes, gap)
+  claim @is_kept_or_justified(with_leaf(old @shape.nodes, gap)) and @options == old @options
 
   @traffic.insert_key(gap, weight)
-  _ = @shape.insert_key(gap)
+  depth = @shape.insert_key(gap)
+
+  // Keys that arrive in order form a chain. Counting their depth brings the next review forward.
+  @review_if_due(depth)
 }
 
 pub fn Index.remove_key(edit self, key: Size) {
   require key < @shape.key_count()
   claim is_joined(old @traffic.weights, @traffic.weights, key)
   claim @traffic.total == old @traffic.total
-  claim @shape.nodes == without_key(old @shape.nodes, key)
+  claim @shape.nodes == without_key(old @shape.nodes, key) and @options == old @options
 
   @traffic.remove_key(key)
   @shape.remove_key(key)
@@ -103,6 +110,43 @@ pub fn Index.rebuild(edit self) -> Report {
   Plan { shape, report } = @plan()
   @adopt(shape, report.method)
   report
+}
+
+// This is the only place where the map rebuilds itself.
+fn Index.review_if_due(edit self, comparisons: Size) {
+  spec is_due = (old self).is_review_due(comparisons)
+
+  claim @is_kept_or_justified(old @shape.nodes)
+  claim if is_due
+      and saves_enough(
+        @options.rebuild_above,
+        (old self).cost(),
+        (old self).report().rebuilt_cost,
+      ) {
+    @cost() == (old self).report().rebuilt_cost
+      and @stats.last_build == @options.method_for(@shape.key_count())
+      and (@stats.last_build == :approximate or is_cheapest(@shape, @traffic))
+  } else {
+    @shape == old @shape and @stats == old @stats
+  }
+
+  claim @traffic == old @traffic and @options == old @options
+  claim @stats == Stats { ..old @stats, rebuilds: @stats.rebuilds, last_build: @stats.last_build }
+
+  if not @is_review_due(comparisons) {
+    @comparisons_since_review += comparisons
+    return
+  }
+
+  Plan { shape, report } = @plan()
+  @comparisons_since_review = 0
+  if @options.rebuild_above.is_exceeded(report.current_cost, report.saving) {
+    @adopt(shape, report.method)
+  }
+}
+
+fn Index.is_review_due(self, comparisons: Size) -> Bool {
+  @options.is_review_due(@shape.key_count(), @comparisons_since_review + comparisons)
 }
 
 fn Index.plan(self) -> Plan {
@@ -132,9 +176,16 @@ fn Index.adopt(edit self, take shape: Shape, method: Method) {
   @shape = shape
   @stats.last_build = method
   @stats.rebuilds += 1
+  @comparisons_since_review = 0
 }
 
 pub spec fn Index.cost(self) -> Int { weighted_depth(@shape.nodes, @traffic.weights) }
+
+// Whether the tree is still this one, or else is cheaper than it by more than the threshold.
+pub spec fn Index.is_kept_or_justified(self, nodes: [Int]) -> Bool {
+  @shape.nodes == nodes
+    or saves_enough(@options.rebuild_above, weighted_depth(nodes, @traffic.weights), @cost())
+}
 
 // Whether one lookup was counted, at this place and no other.
 pub spec fn is_counted(before: Index, after: Index, place: Place) -> Bool {

@@ -1,13 +1,58 @@
 // The user's choices, and the rules that follow from them.
 
+import ./cost { Cost }
+import ./traffic { Weight }
+
 // How a tree is chosen. Only an exact tree is sure to be the cheapest.
 pub type Method = exact | approximate
 
+pub type Percent = Int where 0 <= it <= 100
+
+// The map rebuilds itself only if that saves more than this.
+pub type Threshold =
+  | percent(Percent)     // Of the current cost.
+  | comparisons(Weight)  // Over all of the weights, as in a report's `saving`.
+  | manual               // The map never rebuilds itself.
+
 pub data Options {
+  rebuild_above: Threshold = :percent(5),
+
+  // How many comparisons the map makes between reviews of its saving. A review takes as long as a
+  // rebuild, so if this is left out, it grows with the map.
+  review_every: Size? = none,
+
   // The most keys that get an exact build. That takes 8n² bytes for n keys, so 32 MB by default.
   exact_limit: Size = 2000,
 }
 
 pub fn Options.method_for(self, key_count: Size) -> Method {
   if key_count <= @exact_limit { :exact } else { :approximate }
+}
+
+// By default, reviews add roughly 10 ns to each comparison, whatever the map's size.
+pub fn Options.is_review_due(self, key_count: Size, comparisons: Int) -> Bool {
+  if @rebuild_above == :manual { return false }
+  if @review_every is some(interval) { return comparisons >= interval }
+  work = match @method_for(key_count) {
+    :exact => i128(key_count) * key_count
+    :approximate => i128(key_count) * 64
+  }
+
+  comparisons >= max(work, 1000)
+}
+
+pub fn Threshold.is_exceeded(self, current_cost: Cost, saving: Cost) -> Bool {
+  claim result == saves_enough(self, current_cost, current_cost - saving)
+
+  match self {
+    :percent(percent) => saving * 100 > current_cost * percent
+    :comparisons(count) => saving > count
+    :manual => false
+  }
+}
+
+// Whether a fall in cost from `before` to `after` is more than the threshold.
+pub spec fn saves_enough(threshold: Threshold, before: Int, after: Int) -> Bool {
+  (threshold is :percent(percent) and 100 * after < (100 - percent) * before)
+    or (threshold is :comparisons(count) and after + count < before)
 }
