@@ -7,8 +7,8 @@ import ./src/exact { is_cheapest }
 import ./src/index { Index, is_counted }
 import ./src/order
 import ./src/policy
-import ./src/shape { Search }
-import ./src/traffic { Place }
+import ./src/shape { Search, with_leaf, without_key }
+import ./src/traffic { Place, is_joined, is_split }
 import ./src/weights { from_traffic, is_as_given, max_total_weight, to_traffic }
 
 pub type Method = policy.Method
@@ -37,6 +37,7 @@ pub type DemandMap<K: Owned, V: Owned> {
   index: Index,
 }
   claim @entries.size == @index.shape.key_count()
+  claim if is_total_order(@compare) { ascend(@entries, @compare) }
 
 // Compares two keys with `==` and `<`.
 pub fn natural_order<K: Ordered>(a: K, b: K) -> Order { order.natural(a, b) }
@@ -47,6 +48,8 @@ pub fn DemandMap.of<K: Owned + Ordered, V: Owned>(
   weights: Weights = Weights {},
   options: Options = Options {},
 ) -> DemandMap<K, V> fails OutOfOrder | WeightError {
+  claim if succeeds { result.has_total_order() }
+
   DemandMap.ordered_by(natural_order, entries, weights, options)
 }
 
@@ -70,6 +73,8 @@ pub fn DemandMap.ordered_by(
   }
 
   for position in 1..entries.size {
+    invariant if is_total_order(compare) { ascend(entries[..min(position, entries.size)], compare) }
+
     if compare(entries[position - 1].0, entries[position].0) != :less {
       fail OutOfOrder { position }
     }
@@ -88,10 +93,26 @@ pub fn DemandMap.get(edit self, key: K) -> edit V? {
 }
 
 // Says whether the map has a key, and counts the hit or the miss.
-pub fn DemandMap.has(edit self, key: K) -> Bool { @look_up(key).place is :key(_) }
+pub fn DemandMap.has(edit self, key: K) -> Bool {
+  claim is_counted(old @index, @index, (old self).search(key).place)
+  claim @index.is_kept_or_justified(old @index.shape.nodes)
+  claim identical(@entries, old @entries) and result == ((old self).peek(key) is not none)
+
+  @look_up(key).place is :key(_)
+}
 
 // Looks a key up without counting it, so this works on a map that's read-only.
 pub fn DemandMap.peek(self, key: K) -> read V? {
+  claim if result is not none {
+    any entry in @entries { @compare(key, entry.0) == :equal }
+  }
+
+  claim if is_total_order(@compare) {
+    every entry in @entries {
+      if @compare(key, entry.0) == :equal { result is some(value) and identical(value, entry.1) }
+    }
+  }
+
   :key(position) = @search(key).place else return none
   @entries[position].1
 }
@@ -109,6 +130,8 @@ fn DemandMap.look_up(edit self, key: K) -> Search {
 }
 
 fn DemandMap.search(self, key: K) -> Search {
+  claim if is_total_order(@compare) { @belongs_at(key, result.place) }
+
   @index.shape.search(position => @compare(key, @entries[position].0))
 }
 
@@ -123,6 +146,18 @@ pub fn DemandMap.insert(edit self, take key: K, take value: V, weight: Weight = 
       and (old self).total_weight() + weight > max_total_weight)
   claim if succeeds {
     @total_weight() == (old self).total_weight() + if result is none { weight } else { 0 }
+  }
+
+  claim if succeeds {
+    match (old self).locate(old key) {
+      :key(i) => identical(result, some(old @entries[i].1))
+        and identical(@entries, (old @entries).with_item_at(i, (old @entries[i].0, old value)))
+        and @index == old @index
+      :gap(i) => result is none
+        and identical(@entries, old @entries[..i] + [(old key, old value)] + old @entries[i..])
+        and is_split(old @index.traffic.weights, @index.traffic.weights, i, weight)
+        and @index.is_kept_or_justified(with_leaf(old @index.shape.nodes, i))
+    }
   }
 
   match @locate(key) {
@@ -140,6 +175,13 @@ pub fn DemandMap.insert(edit self, take key: K, take value: V, weight: Weight = 
 // that's left, since lookups of that key will now miss there.
 pub fn DemandMap.remove(edit self, key: K) -> V? {
   claim @total_weight() == (old self).total_weight()
+  claim match (old self).locate(key) {
+    :key(i) => identical(result, some(old @entries[i].1))
+      and identical(@entries, (old @entries).without(i))
+      and is_joined(old @index.traffic.weights, @index.traffic.weights, i)
+      and @index.shape.nodes == without_key(old @index.shape.nodes, i)
+    :gap(_) => result is none and identical(self, old self)
+  }
 
   :key(position) = @locate(key) else return none
   @index.remove_key(position)
@@ -163,6 +205,8 @@ pub fn DemandMap.rank(self, key: K) -> Size {
 // Finds a key by binary search. The tree is shaped for lookups, and a key that's being inserted or
 // removed may be far down it.
 fn DemandMap.locate(self, key: K) -> Place {
+  claim if is_total_order(@compare) { @belongs_at(key, result) }
+
   position = @rank(key)
   is_there = position < @entries.size and @compare(@entries[position].0, key) == :equal
   if is_there { :key(position) } else { :gap(position) }
@@ -187,3 +231,32 @@ pub fn DemandMap.stats(self) -> Stats { @index.stats }
 // The weights that were supplied, plus the lookups since. Pass them to `of` to start another map
 // with what this one has learned.
 pub fn DemandMap.weights(self) -> Weights { from_traffic(@index.traffic) }
+
+// The claims above are written in terms of these definitions.
+
+pub spec fn DemandMap.has_total_order(self) -> Bool { is_total_order(@compare) }
+
+pub spec fn DemandMap.is_same_key(self, a: K, b: K) -> Bool { @compare(a, b) == :equal }
+
+spec fn is_total_order<K: Owned>(compare: fn(K, K) -> Order) -> Bool {
+  every a: K {
+    every b: K {
+      (compare(a, b) == :less) == (compare(b, a) == :greater) and every c: K {
+        if compare(a, b) != :greater and compare(b, c) != :greater { compare(a, c) != :greater }
+      }
+    }
+  }
+}
+
+spec fn ascend<K: Owned, V: Owned>(entries: [(K, V)], compare: fn(K, K) -> Order) -> Bool {
+  every j in 0..entries.size {
+    every i in 0..j { compare(entries[i].0, entries[j].0) == :less }
+  }
+}
+
+// Whether each entry is on the side of this key that the place says it is.
+spec fn DemandMap.belongs_at(self, key: K, place: Place) -> Bool {
+  every i, entry in @entries {
+    @compare(key, entry.0) == order.natural(place.slot(), 2 * i + 1)
+  }
+}

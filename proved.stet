@@ -1,0 +1,37 @@
+// Laws about several calls, in a user's terms. This file is only here for its proofs.
+
+import ./demandtree { DemandMap }
+
+// Neither counting a lookup nor any rebuild that follows changes what the map holds.
+pub fn get_is_peek(edit map: DemandMap<Int, Int>, key: Int) -> Int? {
+  claim result == (old map).peek(key) and map.entries() == (old map).entries()
+
+  map.get(key)
+}
+
+pub fn insert_then_peek(edit map: DemandMap<Int, Int>, key: Int, value: Int, other: Int) {
+  proved require map.has_total_order()
+  claim if succeeds { map.peek(key) == value }
+  claim if not (old map).is_same_key(key, other) { map.peek(other) == (old map).peek(other) }
+
+  _ = map.insert(key, value)
+}
+
+pub fn remove_then_peek(edit map: DemandMap<Int, Int>, key: Int, other: Int) {
+  proved require map.has_total_order()
+  claim map.peek(key) is none
+  claim if not (old map).is_same_key(key, other) { map.peek(other) == (old map).peek(other) }
+
+  _ = map.remove(key)
+}
+
+// A map that's built in the natural order finds just what it was given.
+pub fn build_then_peek(entries: List<(Int, Int)>, key: Int) -> Int? {
+  claim if succeeds {
+    (result is none) == entries.all(entry => entry.0 != key) and every entry in entries {
+      if entry.0 == key { result == entry.1 }
+    }
+  }
+
+  DemandMap.of(entries).peek(key)
+}
