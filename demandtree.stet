@@ -42,8 +42,9 @@ pub type DemandMap<K: Owned, V: Owned> {
 // Compares two keys with `==` and `<`.
 pub fn natural_order<K: Ordered>(a: K, b: K) -> Order { order.natural(a, b) }
 
-// Builds a map from entries whose keys are in ascending order, with none repeated.
-pub fn DemandMap.of<K: Owned + Ordered, V: Owned>(
+// Builds a map from entries whose keys are in ascending order, with none repeated. Floats are left
+// out, since a NaN has no place in the order.
+pub fn DemandMap.of<K: Owned + Ordered + Key, V: Owned>(
   take entries: List<(K, V)>,
   weights: Weights = Weights {},
   options: Options = Options {},

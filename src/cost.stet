@@ -16,6 +16,7 @@ pub fn cost_of(shape: Shape, traffic: Traffic) -> Cost {
   require shape.key_count() == traffic.key_count()
   claim result == tree_cost(shape.nodes, traffic.weights, 0)
   claim result == weighted_depth(shape.nodes, traffic.weights)
+  claim terminates
 
   proof cost_is_weighted_depth(shape.nodes, traffic.weights)
 

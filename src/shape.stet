@@ -95,6 +95,7 @@ pub fn Shape.insert_key(edit self, gap: Size) -> Size {
 pub fn Shape.remove_key(edit self, key: Size) {
   require key < @key_count()
   claim @nodes == without_key(old @nodes, key) and @key_count() == (old self).key_count() - 1
+  claim terminates
 
   proof removal_keeps_tree(@nodes, key)
 

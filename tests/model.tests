@@ -1,6 +1,6 @@
 // Compares the package, as a user sees it, with a plain list that's searched from the start.
+import demandtree { DemandMap, Options, Threshold, Weights }
 import random
-import ../demandtree { DemandMap, Options, Threshold, Weights }
 
 type Key = Int where 0 <= it < 60
 type Step = get(Key) | insert(Key, u8) | remove(Key) | rebuild
