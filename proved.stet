@@ -2,9 +2,11 @@
 
 import ./demandtree { DemandMap }
 
-// Neither counting a lookup nor any rebuild that follows changes what the map holds.
+// A lookup is counted once. Neither that nor any rebuild that follows changes what the map holds.
 pub fn get_is_peek(edit map: DemandMap<Int, Int>, key: Int) -> Int? {
   claim result == (old map).peek(key) and map.entries() == (old map).entries()
+  claim map.stats().hits == (old map).stats().hits + if result is none { 0 } else { 1 }
+  claim map.stats().misses == (old map).stats().misses + if result is none { 1 } else { 0 }
 
   map.get(key)
 }
