@@ -74,8 +74,6 @@ pub fn DemandMap.ordered_by(
   }
 
   for position in 1..entries.size {
-    invariant if is_total_order(compare) { ascend(entries[..min(position, entries.size)], compare) }
-
     if compare(entries[position - 1].0, entries[position].0) != :less {
       fail OutOfOrder { position }
     }

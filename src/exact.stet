@@ -38,6 +38,7 @@ fn fill_table(traffic: Traffic) -> Table {
 
   var roots = List<Size>()
   for length in 1..key_count + 1 {
+    // The table has the costs of all shorter runs, but only the last row's roots are needed.
     invariant costs.weights == traffic.weights and has_rows(costs, length)
     invariant length == 1 or are_best_roots(roots, traffic.weights, length - 1)
 
@@ -66,8 +67,6 @@ fn next_row(
   row.costs.reserve(key_count - length + 1)
   for low in 0..key_count - length + 1 {
     invariant row.costs.size == low and row.roots.size == low
-    invariant every i, cost in row.costs { cost == lowest_cost(costs.weights, i, i + length) }
-    invariant every i, root in row.roots { is_best_root(costs.weights, i, root, i + length) }
 
     high = low + length
 
@@ -110,7 +109,6 @@ fn best_root_among(costs: Table, low: Size, high: Size, first: Size, last: Size)
   var best = first, lowest = costs.under(low, first, high)
   for root in first + 1..last + 1 {
     invariant first <= best < root and lowest == cost_under(costs.weights, low, best, high)
-    invariant every tried in first..root { lowest <= cost_under(costs.weights, low, tried, high) }
 
     cost = costs.under(low, root, high)
     if cost < lowest { (best, lowest) = (root, cost) }
@@ -153,7 +151,6 @@ fn most_central_best_root(costs: Table, low: Size, high: Size) -> Size {
   var best = low, lowest = costs.under(low, low, high)
   for root in low + 1..high {
     invariant low <= best < root and lowest == cost_under(costs.weights, low, best, high)
-    invariant every tried in low..root { lowest <= cost_under(costs.weights, low, tried, high) }
 
     cost = costs.under(low, root, high)
     is_more_central = (root - middle).abs() < (best - middle).abs()

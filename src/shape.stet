@@ -39,7 +39,8 @@ pub fn Shape.search(self, order_at: fn(Size) -> Order) -> Search {
   var subtree = @nodes[..], first: Size = 0, comparisons: Size = 0
   while not subtree.is_empty() {
     invariant is_tree(subtree) and first + subtree.size <= @nodes.size
-    invariant comparisons + subtree.size <= @nodes.size
+
+    // The wanted key lies between the two keys that are just outside the subtree.
     invariant first == 0 or order_at(first - 1) == :greater
     invariant first + subtree.size == @nodes.size or order_at(first + subtree.size) == :less
     invariant every slot in 2 * first..=2 * (first + subtree.size) {

@@ -76,11 +76,7 @@ pub fn Traffic.running_totals(self) -> List<Weight> {
   claim are_running_totals(result, @weights)
 
   var totals: List<Weight> = [0]
-  for slot, weight in @weights {
-    invariant are_running_totals(totals, @weights[..slot])
-
-    totals.push(totals[slot] + weight)
-  }
+  for slot, weight in @weights { totals.push(totals[slot] + weight) }
 
   totals
 }

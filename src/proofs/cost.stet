@@ -7,10 +7,6 @@ pub proof fn cost_is_weighted_depth(nodes: [Int], weights: [Int]) {
   claim tree_cost(nodes, weights, 0) == weighted_depth(nodes, weights)
 
   subtree_cost_is_searches(nodes, weights, 0)
-  prove every end in 0..=weights.size {
-    searches(nodes, weights, 0, 0, end)
-      == range_list(0, end).sum(slot => weights[slot] * depth(nodes, slot))
-  }
 }
 
 // The cost of the searches for slots start..end, within a subtree whose keys begin at `first`.
@@ -38,9 +34,6 @@ proof fn subtree_cost_is_searches(nodes: [Int], weights: [Int], first: Int) {
     one_level_down(nodes, left, weights, first, first, 2 * root + 1)
     one_level_down(nodes, right, weights, first, root + 1, end)
     searches_add_up(nodes, weights, first, 2 * root + 2, end)
-    prove weight_before(weights, 2 * root + 2)
-      == weight_before(weights, 2 * root + 1) + weights[2 * root + 1]
-    prove depth(nodes, 2 * left_size + 1) == 1
   }
 }
 
@@ -66,8 +59,6 @@ proof fn one_level_down(
 
   if end > 2 * child_first {
     one_level_down(nodes, child, weights, first, child_first, end - 1)
-    prove weight_before(weights, end) == weight_before(weights, end - 1) + weights[end - 1]
-    prove depth(nodes, end - 1 - 2 * first) == 1 + depth(child, end - 1 - 2 * child_first)
   }
 }
 

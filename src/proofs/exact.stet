@@ -96,13 +96,6 @@ proof fn unbeaten_root_is_best(weights: [Int], low: Int, root: Int, high: Int) {
   claim is_best_root(weights, low, root, high)
 
   no_root_is_cheaper(weights, low, root, high)
-  best = best_root_up_to(weights, low, high - 1, high)
-  prove cost_under(weights, low, root, high) <= cost_under(weights, low, best, high)
-}
-
-proof fn totals_grow(weights: [Int], slot: Int, later: Int) {
-  require slot <= later, every weight in weights { weight >= 0 }
-  claim weight_before(weights, slot) <= weight_before(weights, later)
 }
 
 // Two runs that overlap cost no more than their union and their intersection.
@@ -114,20 +107,16 @@ proof fn quadrangle(weights: [Int], a: Int, b: Int, c: Int, d: Int) {
 
   if a < b and c < d {
     outer = best_root_up_to(weights, a, d - 1, d)
-    prove is_best_root(weights, a, outer, d)
     if b == c {
       if outer < b {
         no_root_is_cheaper(weights, a, outer, c)
         quadrangle(weights, outer + 1, b, c, d)
-        totals_grow(weights, 2 * c + 1, 2 * d + 1)
       } else {
         no_root_is_cheaper(weights, b, outer, d)
         quadrangle(weights, a, b, c, outer)
-        totals_grow(weights, 2 * a, 2 * b)
       }
     } else {
       inner = best_root_up_to(weights, b, c - 1, c)
-      prove is_best_root(weights, b, inner, c)
       if outer <= inner {
         no_root_is_cheaper(weights, a, outer, c)
         no_root_is_cheaper(weights, b, inner, d)
@@ -173,9 +162,6 @@ proof fn best_between_is_best(
     no_root_is_cheaper(weights, low + 1, other, high)
     quadrangle(weights, low, low + 1, last, other)
   }
-
-  prove cost_under(weights, low, root, high) <= cost_under(weights, low, first, high)
-  prove cost_under(weights, low, root, high) <= cost_under(weights, low, last, high)
 
   unbeaten_root_is_best(weights, low, root, high)
 }

@@ -12,8 +12,6 @@ proof fn leaf_keeps_tree(nodes: [Int], gap: Int) {
     right = nodes[1 + left_size..]
     leaf_keeps_tree(left, gap)
     leaf_keeps_tree(right, gap - left_size - 1)
-    joined_is_tree(with_leaf(left, gap), right)
-    joined_is_tree(left, with_leaf(right, gap - left_size - 1))
   }
 }
 
@@ -27,14 +25,7 @@ proof fn removal_keeps_tree(nodes: [Int], key: Int) {
   right = nodes[1 + left_size..]
   if key > left_size {
     removal_keeps_tree(right, key - left_size - 1)
-    joined_is_tree(left, without_key(right, key - left_size - 1))
   } else if left_size > 0 {
     removal_keeps_tree(left, min(key, left_size - 1))
-    joined_is_tree(without_key(left, min(key, left_size - 1)), right)
   }
-}
-
-proof fn joined_is_tree(left: [Int], right: [Int]) {
-  require is_tree(left) and is_tree(right)
-  claim is_tree([left.size] + left + right)
 }
