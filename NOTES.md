@@ -12,3 +12,14 @@
 4. Inserting or removing a key loses no weight.
 5. The saving that's reported is the saving that a rebuild gives me, and a rebuild never raises my cost.
 6. The map rebuilds itself only when the saving exceeds my threshold.
+
+## Other rules
+- Weights never fade, so a long history outweighs a short change in traffic. To start afresh, build a new map from `entries()`.
+- If a split gap's weight is odd, the lower gap gets the extra 1.
+- Inserting a key that's already there replaces its value, and keeps its stored key and its weight.
+- Inserting a new key fails, and changes nothing, if the total weight would then be over 2^62.
+- An insert or a removal isn't a hit or a miss. A new key's depth counts toward the next review, and a removal never starts one.
+- The label in `stats()` says how the last build was made. Later lookups, inserts and removals don't change it.
+- If an approximate tree would cost more than the current one, a rebuild keeps the current one and saves 0. It still counts as an approximate rebuild.
+- Among equally cheap trees, an exact build puts each root as near the middle of its keys as it can.
+- `of` doesn't take float keys, since a NaN has no place in the order. They need `ordered_by`.
