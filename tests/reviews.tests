@@ -1,0 +1,106 @@
+// When reviews fall due, to the comparison. A user can only see a review by the rebuild that it
+// makes, so these maps are given a large saving, and then wait for it to be noticed.
+import demandtree { DemandMap, Options }
+
+const heavy_key = -1
+
+fn balanced(key_count: Size, options: Options) -> DemandMap<Int, Int> {
+  DemandMap.of(List.filled_by(key_count, key => (key, 0)), options: options)
+}
+
+// Hangs a very popular key at the bottom of the tree, and returns its depth.
+fn bury_heavy_key(edit map: DemandMap<Int, Int>) -> Int {
+  _ = map.insert(heavy_key, 0, weight: 1_000_000_000)
+  map.comparisons_for(heavy_key)
+}
+
+// Looking the root up takes one comparison, so it moves the count on by just one.
+fn root_key(map: DemandMap<Int, Int>) -> Int {
+  map.entries().first_where(((key, _)) => map.comparisons_for(key) == 1)?.0 else panic("no root")
+}
+
+fn spend_comparisons(edit map: DemandMap<Int, Int>, count: Int) {
+  root = root_key(map)
+  for _ in 0..count { _ = map.get(root) }
+}
+
+fn comparisons_until_rebuilt(edit map: DemandMap<Int, Int>) -> Int? {
+  root = root_key(map)
+  rebuilds = map.stats().rebuilds
+  for comparisons in 1..=200_000 {
+    _ = map.get(root)
+    if map.stats().rebuilds > rebuilds { return comparisons }
+  }
+
+  none
+}
+
+test "the default interval is n² for an exact map, 64n for a larger one, and at least 1,000" {
+  (key_count, exact_limit, interval) = each(
+    (31, 100, 1000),
+    (32, 100, 1024),
+    (100, 100, 10_000),
+    (101, 100, 6464),
+    (15, 0, 1000),
+    (16, 0, 1024),
+  )
+
+  var map = balanced(key_count - 1, Options { exact_limit })
+  depth = bury_heavy_key(edit map)
+  expect comparisons_until_rebuilt(edit map) == interval - depth
+}
+
+test "the user's interval replaces the default, whether it's shorter or longer" {
+  interval = each(20, 5000)
+  var map = balanced(40, Options { review_every: interval, exact_limit: each(0, 100) })
+  depth = bury_heavy_key(edit map)
+  expect comparisons_until_rebuilt(edit map) == interval - depth
+}
+
+test "a review that doesn't rebuild starts the count again" {
+  var map = balanced(7, Options { review_every: 100 })
+  spend_comparisons(edit map, 100 * each(1, 2) + 30)
+  depth = bury_heavy_key(edit map)
+  expect map.stats().rebuilds == 0
+  expect comparisons_until_rebuilt(edit map) == 100 - 30 - depth
+}
+
+test "a rebuild starts the count again, whether or not it was asked for" {
+  var map = balanced(7, Options { review_every: 100 })
+  _ = map.insert(7, 0, weight: 1000)
+  if each(true, false) { _ = map.rebuild() } else { _ = comparisons_until_rebuilt(edit map) }
+  depth = bury_heavy_key(edit map)
+  expect map.stats().rebuilds == 1
+  expect comparisons_until_rebuilt(edit map) == 100 - depth
+}
+
+test "a miss counts toward the next review" {
+  var map = balanced(7, Options { review_every: 100 })
+  depth = bury_heavy_key(edit map)
+  expect map.get(99) is none and not map.has(99)
+  expect comparisons_until_rebuilt(edit map) == 100 - depth - 2 * 3
+}
+
+test "reading the map, replacing a value and removing a key leave the count alone" {
+  var map = balanced(7, Options { review_every: 100 })
+  depth = bury_heavy_key(edit map)
+  expect map.peek(6) == 0 and map.rank(6) == 7 and map.report().saving > 0
+  expect map.insert(6, 1) == 0 and map.remove(6) == 1 and map.remove(6) is none
+  expect comparisons_until_rebuilt(edit map) == 100 - depth
+}
+
+test "an insert runs the review that its depth makes due" {
+  (review_every, rebuilds) = each((4, 1), (5, 0))
+  var map = balanced(7, Options { review_every })
+  _ = bury_heavy_key(edit map)
+  expect map.stats().rebuilds == rebuilds and map.stats().comparisons == 0
+}
+
+test "a removal never starts a review, even when it shortens the interval to less than the count" {
+  var map = balanced(39, Options {})
+  _ = bury_heavy_key(edit map)
+  spend_comparisons(edit map, 1500)
+  for key in 30..39 { _ = map.remove(key) }
+  expect map.stats().rebuilds == 0
+  expect comparisons_until_rebuilt(edit map) == 1
+}
