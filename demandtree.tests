@@ -32,6 +32,11 @@ test "a build is labeled approximate above the size limit" {
   expect DemandMap.of(tens(6), options: options).stats().last_build == :approximate
 }
 
+test "by default, the size limit is 2,000 keys" {
+  expect DemandMap.of(tens(2000)).stats().last_build == :exact
+  expect DemandMap.of(tens(2001)).stats().last_build == :approximate
+}
+
 test "an empty map counts its misses" {
   var map = DemandMap.of(tens(0))
   expect map.get(1) is none and map.weights() == Weights { keys: [], gaps: [1] }
@@ -142,6 +147,14 @@ test "a saving has to exceed the threshold, and not just reach it" {
   expect lookups_until_rebuilt(:percent(40)) == 16  // After 15, it would save just 14 of 35.
   expect lookups_until_rebuilt(:percent(100)) is none
   expect lookups_until_rebuilt(:manual) is none
+}
+
+test "by default, a saving has to exceed 5% of the cost" {
+  var map = DemandMap.of(tens(1), Weights { keys: [1800] }, Options { review_every: 1 })
+  _ = map.insert(20, "new", weight: 2100)
+  expect map.report().saving == 300 and map.report().current_cost == 6000
+  expect map.stats().rebuilds == 0
+  expect map.get(20) == "new" and map.stats().rebuilds == 1
 }
 
 test "a saving is noticed at the next review" {
