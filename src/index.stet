@@ -4,8 +4,8 @@
 import ./approximate
 import ./cost { Cost, cost_of, weighted_depth }
 import ./exact { is_cheapest }
-import ./policy { Method, Options, saves_enough }
-import ./shape { Search, Shape, with_leaf, without_key }
+import ./policy { Method, Options, calls_for_review, saves_enough }
+import ./shape { Search, Shape, depth, with_leaf, without_key }
 import ./traffic { Place, Traffic, Weight, is_joined, is_split }
 
 // What has happened since the map was made. Weights that the user supplied aren't included.
@@ -42,6 +42,7 @@ pub fn Index.new(take traffic: Traffic, options: Options) -> Index {
   claim result.traffic == old traffic and result.options == options
   claim (result.stats.last_build == :exact) == (result.shape.key_count() <= options.exact_limit)
   claim if result.stats.last_build == :exact { is_cheapest(result.shape, result.traffic) }
+  claim result.comparisons_since_review == 0
 
   method = options.method_for(traffic.key_count())
   Index { shape: build(traffic, method), traffic, options, stats: Stats { last_build: method } }
@@ -63,6 +64,7 @@ pub fn Index.record(edit self, search: Search) {
   claim is_counted(old self, self, search.place)
   claim @stats.comparisons == old @stats.comparisons + search.comparisons
   claim @is_kept_or_justified(old @shape.nodes) and @options == old @options
+  claim @is_reviewed_on_time(old self, old @shape.nodes, search.comparisons)
 
   @traffic.add(search.place, 1)
   @stats.comparisons += search.comparisons
@@ -79,6 +81,11 @@ pub fn Index.insert_key(edit self, gap: Size, weight: Weight) {
   claim is_split(old @traffic.weights, @traffic.weights, gap, weight)
   claim @traffic.total == old @traffic.total + weight
   claim @is_kept_or_justified(with_leaf(old @shape.nodes, gap)) and @options == old @options
+  claim @is_reviewed_on_time(
+    old self,
+    with_leaf(old @shape.nodes, gap),
+    depth(old @shape.nodes, 2 * gap) + 1,
+  )
 
   @traffic.insert_key(gap, weight)
   depth = @shape.insert_key(gap)
@@ -92,6 +99,7 @@ pub fn Index.remove_key(edit self, key: Size) {
   claim is_joined(old @traffic.weights, @traffic.weights, key)
   claim @traffic.total == old @traffic.total
   claim @shape.nodes == without_key(old @shape.nodes, key) and @options == old @options
+  claim @comparisons_since_review == old @comparisons_since_review
 
   @traffic.remove_key(key)
   @shape.remove_key(key)
@@ -103,7 +111,7 @@ pub fn Index.rebuild(edit self) -> Report {
   claim result == (old self).report() and @traffic == old @traffic
   claim result.current_cost == (old self).cost() and result.rebuilt_cost == @cost()
   claim result.saving == (old self).cost() - @cost() and result.saving >= 0
-  claim @stats.last_build == result.method
+  claim @stats.last_build == result.method and @comparisons_since_review == 0
   claim (result.method == :exact) == (@shape.key_count() <= @options.exact_limit)
   claim if result.method == :exact { is_cheapest(@shape, @traffic) }
 
@@ -114,15 +122,13 @@ pub fn Index.rebuild(edit self) -> Report {
 
 // This is the only place where the map rebuilds itself.
 fn Index.review_if_due(edit self, comparisons: Size) {
-  spec is_due = (old self).is_review_due(comparisons)
-
   claim @is_kept_or_justified(old @shape.nodes)
-  claim if is_due
-      and saves_enough(
-        @options.rebuild_above,
-        (old self).cost(),
-        (old self).report().rebuilt_cost,
-      ) {
+  claim @is_reviewed_on_time(old self, old @shape.nodes, comparisons)
+  claim if calls_for_review(
+    @options,
+    @shape.key_count(),
+    old @comparisons_since_review + comparisons,
+  ) and saves_enough(@options.rebuild_above, (old self).cost(), (old self).report().rebuilt_cost) {
     @cost() == (old self).report().rebuilt_cost
       and @stats.last_build == @options.method_for(@shape.key_count())
       and (@stats.last_build == :approximate or is_cheapest(@shape, @traffic))
@@ -185,6 +191,17 @@ pub spec fn Index.cost(self) -> Int { weighted_depth(@shape.nodes, @traffic.weig
 pub spec fn Index.is_kept_or_justified(self, nodes: [Int]) -> Bool {
   @shape.nodes == nodes
     or saves_enough(@options.rebuild_above, weighted_depth(nodes, @traffic.weights), @cost())
+}
+
+// Whether these comparisons were counted toward the next review. Until that's due, the tree stays
+// as `nodes`. When it is, the count starts again, whether or not the review rebuilds.
+pub spec fn Index.is_reviewed_on_time(self, before: Index, nodes: [Int], comparisons: Int) -> Bool {
+  count = before.comparisons_since_review + comparisons
+  if calls_for_review(before.options, @shape.nodes.size, count) {
+    @comparisons_since_review == 0
+  } else {
+    @comparisons_since_review == count and @shape.nodes == nodes
+  }
 }
 
 // Whether one lookup was counted, at this place and no other.

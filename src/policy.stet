@@ -31,6 +31,8 @@ pub fn Options.method_for(self, key_count: Size) -> Method {
 
 // By default, reviews add roughly 10 ns to each comparison, whatever the map's size.
 pub fn Options.is_review_due(self, key_count: Size, comparisons: Int) -> Bool {
+  claim result == calls_for_review(self, key_count, comparisons)
+
   if @rebuild_above == :manual { return false }
   if @review_every is some(interval) { return comparisons >= interval }
   work = match @method_for(key_count) {
@@ -55,4 +57,13 @@ pub fn Threshold.is_exceeded(self, current_cost: Cost, saving: Cost) -> Bool {
 pub spec fn saves_enough(threshold: Threshold, before: Int, after: Int) -> Bool {
   (threshold is :percent(percent) and 100 * after < (100 - percent) * before)
     or (threshold is :comparisons(count) and after + count < before)
+}
+
+// Whether this many comparisons since the last review call for another.
+pub spec fn calls_for_review(options: Options, key_count: Int, comparisons: Int) -> Bool {
+  options.rebuild_above != :manual and match options.review_every {
+    some(interval) => comparisons >= interval
+    none => comparisons >= 1000
+      and comparisons >= key_count * (if key_count <= options.exact_limit { key_count } else { 64 })
+  }
 }

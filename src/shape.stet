@@ -66,6 +66,7 @@ pub fn Shape.search(self, order_at: fn(Size) -> Order) -> Search {
 pub fn Shape.insert_key(edit self, gap: Size) -> Size {
   require gap <= @key_count()
   claim @nodes == with_leaf(old @nodes, gap) and @key_count() == (old self).key_count() + 1
+  claim result == depth(old @nodes, 2 * gap) + 1
 
   proof leaf_keeps_tree(@nodes, gap)
 
@@ -74,6 +75,7 @@ pub fn Shape.insert_key(edit self, gap: Size) -> Size {
     invariant target <= size and at + size <= @nodes.size and is_tree(@nodes[at..at + size])
     invariant @nodes[..at] + with_leaf(@nodes[at..at + size], target) + @nodes[at + size..]
       == with_leaf(old @nodes, gap)
+    invariant levels + depth(@nodes[at..at + size], 2 * target) == depth(old @nodes, 2 * gap) + 1
 
     left_size = @nodes[at]
     levels += 1
