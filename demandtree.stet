@@ -38,6 +38,7 @@ pub type DemandMap<K: Owned, V: Owned> {
 }
   claim @entries.size == @index.shape.key_count()
   claim if is_total_order(@compare) { ascend(@entries, @compare) }
+  claim every method except [get] { @has_same_settings(old self) }
 
 // Compares two keys with `==` and `<`.
 pub fn natural_order<K: Ordered>(a: K, b: K) -> Order { order.natural(a, b) }
@@ -94,7 +95,7 @@ pub fn DemandMap.get(edit self, key: K) -> edit V? {
 // Says whether the map has a key, and counts the hit or the miss.
 pub fn DemandMap.has(edit self, key: K) -> Bool {
   claim is_counted(old @index, @index, (old self).search(key).place)
-  claim @index.is_kept_or_justified(old @index.shape.nodes)
+  claim @index.is_kept_or_justified(old @index, old @index.shape.nodes)
   claim identical(@entries, old @entries) and result == ((old self).peek(key) is not none)
 
   @look_up(key).place is :key(_)
@@ -121,7 +122,8 @@ pub fn DemandMap.comparisons_for(self, key: K) -> Size { @search(key).comparison
 
 fn DemandMap.look_up(edit self, key: K) -> Search {
   claim result == (old self).search(key) and is_counted(old @index, @index, result.place)
-  claim identical(@entries, old @entries) and @index.is_kept_or_justified(old @index.shape.nodes)
+  claim identical(@entries, old @entries)
+    and @index.is_kept_or_justified(old @index, old @index.shape.nodes)
 
   search = @search(key)
   @index.record(search)
@@ -140,6 +142,7 @@ fn DemandMap.search(self, key: K) -> Search {
 pub fn DemandMap.insert(edit self, take key: K, take value: V, weight: Weight = 1) -> V?
     fails WeightError {
   claim if fails { identical(self, old self) }
+  claim @stats().has_same_lookups((old self).stats())
   claim fails
     == ((old self).locate(old key) is :gap(_)
       and (old self).total_weight() + weight > max_total_weight)
@@ -155,7 +158,7 @@ pub fn DemandMap.insert(edit self, take key: K, take value: V, weight: Weight = 
       :gap(i) => result is none
         and identical(@entries, old @entries[..i] + [(old key, old value)] + old @entries[i..])
         and is_split(old @index.traffic.weights, @index.traffic.weights, i, weight)
-        and @index.is_kept_or_justified(with_leaf(old @index.shape.nodes, i))
+        and @index.is_kept_or_justified(old @index, with_leaf(old @index.shape.nodes, i))
     }
   }
 
@@ -179,6 +182,7 @@ pub fn DemandMap.remove(edit self, key: K) -> V? {
       and identical(@entries, (old @entries).without(i))
       and is_joined(old @index.traffic.weights, @index.traffic.weights, i)
       and @index.shape.nodes == without_key(old @index.shape.nodes, i)
+      and @stats() == (old self).stats()
     :gap(_) => result is none and identical(self, old self)
   }
 
@@ -219,6 +223,7 @@ pub fn DemandMap.report(self) -> Report { @index.report() }
 pub fn DemandMap.rebuild(edit self) -> Report {
   claim result == (old self).report() and result.saving == old @index.cost() - @index.cost()
   claim identical(@entries, old @entries) and @index.traffic == old @index.traffic
+  claim @index.is_freshly_built() and result.saving >= 0
 
   @index.rebuild()
 }
@@ -236,6 +241,10 @@ pub fn DemandMap.weights(self) -> Weights { from_traffic(@index.traffic) }
 pub spec fn DemandMap.has_total_order(self) -> Bool { is_total_order(@compare) }
 
 pub spec fn DemandMap.is_same_key(self, a: K, b: K) -> Bool { @compare(a, b) == :equal }
+
+pub spec fn DemandMap.has_same_settings(self, other: DemandMap<K, V>) -> Bool {
+  identical(@compare, other.compare) and @index.options == other.index.options
+}
 
 spec fn is_total_order<K: Owned>(compare: fn(K, K) -> Order) -> Bool {
   every a: K {

@@ -37,12 +37,11 @@ pub type Index {
   comparisons_since_review: Int = 0,
 }
   claim @shape.key_count() == @traffic.key_count()
+  claim every method { @options == old @options }
 
 pub fn Index.new(take traffic: Traffic, options: Options) -> Index {
   claim result.traffic == old traffic and result.options == options
-  claim (result.stats.last_build == :exact) == (result.shape.key_count() <= options.exact_limit)
-  claim if result.stats.last_build == :exact { is_cheapest(result.shape, result.traffic) }
-  claim result.comparisons_since_review == 0
+  claim result.is_freshly_built() and result.is_unused()
 
   method = options.method_for(traffic.key_count())
   Index { shape: build(traffic, method), traffic, options, stats: Stats { last_build: method } }
@@ -63,7 +62,7 @@ pub fn Index.record(edit self, search: Search) {
   require search.place.slot() < @traffic.weights.size
   claim is_counted(old self, self, search.place)
   claim @stats.comparisons == old @stats.comparisons + search.comparisons
-  claim @is_kept_or_justified(old @shape.nodes) and @options == old @options
+  claim @is_kept_or_justified(old self, old @shape.nodes)
   claim @is_reviewed_on_time(old self, old @shape.nodes, search.comparisons)
 
   @traffic.add(search.place, 1)
@@ -79,8 +78,8 @@ pub fn Index.record(edit self, search: Search) {
 pub fn Index.insert_key(edit self, gap: Size, weight: Weight) {
   require gap <= @shape.key_count()
   claim is_split(old @traffic.weights, @traffic.weights, gap, weight)
-  claim @traffic.total == old @traffic.total + weight
-  claim @is_kept_or_justified(with_leaf(old @shape.nodes, gap)) and @options == old @options
+  claim @traffic.total == old @traffic.total + weight and @stats.has_same_lookups(old @stats)
+  claim @is_kept_or_justified(old self, with_leaf(old @shape.nodes, gap))
   claim @is_reviewed_on_time(
     old self,
     with_leaf(old @shape.nodes, gap),
@@ -98,7 +97,7 @@ pub fn Index.remove_key(edit self, key: Size) {
   require key < @shape.key_count()
   claim is_joined(old @traffic.weights, @traffic.weights, key)
   claim @traffic.total == old @traffic.total
-  claim @shape.nodes == without_key(old @shape.nodes, key) and @options == old @options
+  claim @shape.nodes == without_key(old @shape.nodes, key) and @stats == old @stats
   claim @comparisons_since_review == old @comparisons_since_review
 
   @traffic.remove_key(key)
@@ -112,8 +111,8 @@ pub fn Index.rebuild(edit self) -> Report {
   claim result.current_cost == (old self).cost() and result.rebuilt_cost == @cost()
   claim result.saving == (old self).cost() - @cost() and result.saving >= 0
   claim @stats.last_build == result.method and @comparisons_since_review == 0
-  claim (result.method == :exact) == (@shape.key_count() <= @options.exact_limit)
-  claim if result.method == :exact { is_cheapest(@shape, @traffic) }
+  claim @stats.rebuilds == old @stats.rebuilds + 1 and @stats.has_same_lookups(old @stats)
+  claim @is_freshly_built()
 
   Plan { shape, report } = @plan()
   @adopt(shape, report.method)
@@ -122,7 +121,7 @@ pub fn Index.rebuild(edit self) -> Report {
 
 // This is the only place where the map rebuilds itself.
 fn Index.review_if_due(edit self, comparisons: Size) {
-  claim @is_kept_or_justified(old @shape.nodes)
+  claim @is_kept_or_justified(old self, old @shape.nodes)
   claim @is_reviewed_on_time(old self, old @shape.nodes, comparisons)
   claim if calls_for_review(
     @options,
@@ -136,8 +135,7 @@ fn Index.review_if_due(edit self, comparisons: Size) {
     @shape == old @shape and @stats == old @stats
   }
 
-  claim @traffic == old @traffic and @options == old @options
-  claim @stats == Stats { ..old @stats, rebuilds: @stats.rebuilds, last_build: @stats.last_build }
+  claim @traffic == old @traffic and @stats.has_same_lookups(old @stats)
 
   if not @is_review_due(comparisons) {
     @comparisons_since_review += comparisons
@@ -187,10 +185,22 @@ fn Index.adopt(edit self, take shape: Shape, method: Method) {
 
 pub spec fn Index.cost(self) -> Int { weighted_depth(@shape.nodes, @traffic.weights) }
 
-// Whether the tree is still this one, or else is cheaper than it by more than the threshold.
-pub spec fn Index.is_kept_or_justified(self, nodes: [Int]) -> Bool {
-  @shape.nodes == nodes
-    or saves_enough(@options.rebuild_above, weighted_depth(nodes, @traffic.weights), @cost())
+// Whether the tree is labeled by its size, and is the cheapest there is if that label is :exact.
+pub spec fn Index.is_freshly_built(self) -> Bool {
+  (@stats.last_build == :exact) == (@shape.nodes.size <= @options.exact_limit)
+    and (@stats.last_build == :approximate or is_cheapest(@shape, @traffic))
+}
+
+// Whether the tree is still `nodes`, under its old label, or else one rebuild has made it cheaper
+// than that by more than the threshold.
+pub spec fn Index.is_kept_or_justified(self, before: Index, nodes: [Int]) -> Bool {
+  if @stats.rebuilds == before.stats.rebuilds {
+    return @shape.nodes == nodes and @stats.last_build == before.stats.last_build
+  }
+
+  @stats.rebuilds == before.stats.rebuilds + 1
+    and saves_enough(before.options.rebuild_above, weighted_depth(nodes, @traffic.weights), @cost())
+    and @is_freshly_built()
 }
 
 // Whether these comparisons were counted toward the next review. Until that's due, the tree stays
@@ -202,6 +212,16 @@ pub spec fn Index.is_reviewed_on_time(self, before: Index, nodes: [Int], compari
   } else {
     @comparisons_since_review == count and @shape.nodes == nodes
   }
+}
+
+// Whether nothing has been counted yet.
+pub spec fn Index.is_unused(self) -> Bool {
+  @stats == Stats { ..@stats, hits: 0, misses: 0, comparisons: 0, rebuilds: 0 }
+    and @comparisons_since_review == 0
+}
+
+pub spec fn Stats.has_same_lookups(self, other: Stats) -> Bool {
+  @hits == other.hits and @misses == other.misses and @comparisons == other.comparisons
 }
 
 // Whether one lookup was counted, at this place and no other.
