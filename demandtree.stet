@@ -7,7 +7,7 @@ import ./src/exact { is_cheapest }
 import ./src/index { Index, is_counted }
 import ./src/order
 import ./src/policy
-import ./src/shape { Search, with_leaf, without_key }
+import ./src/shape { Search, depth, with_leaf, without_key }
 import ./src/traffic { Place, is_joined, is_split }
 import ./src/weights { from_traffic, is_as_given, max_total_weight, to_traffic }
 
@@ -86,7 +86,8 @@ pub fn DemandMap.ordered_by(
 
 pub fn DemandMap.size(self) -> Size { @entries.size }
 
-// Looks a key up, and counts the hit or the miss. The value can be changed in place.
+// Looks a key up, and counts the hit or the miss. The value can be changed in place. A function
+// that lends a place can't have claims, so this one's are in proved.stet.
 pub fn DemandMap.get(edit self, key: K) -> edit V? {
   :key(position) = @look_up(key).place else return none
   @entries[position].1
@@ -94,8 +95,9 @@ pub fn DemandMap.get(edit self, key: K) -> edit V? {
 
 // Says whether the map has a key, and counts the hit or the miss.
 pub fn DemandMap.has(edit self, key: K) -> Bool {
-  claim is_counted(old @index, @index, (old self).search(key).place)
-  claim @index.is_kept_or_justified(old @index, old @index.shape.nodes)
+  claim @has_counted_once(old self, key)
+  claim if @has_total_order() { @has_credited(old self, key) }
+  claim @has_followed_policy(old self, key)
   claim identical(@entries, old @entries) and result == ((old self).peek(key) is not none)
 
   @look_up(key).place is :key(_)
@@ -244,6 +246,45 @@ pub spec fn DemandMap.is_same_key(self, a: K, b: K) -> Bool { @compare(a, b) == 
 
 pub spec fn DemandMap.has_same_settings(self, other: DemandMap<K, V>) -> Bool {
   identical(@compare, other.compare) and @index.options == other.index.options
+}
+
+// Whether one lookup of this key was counted, where its search ended and with its comparisons.
+pub spec fn DemandMap.has_counted_once(self, before: DemandMap<K, V>, key: K) -> Bool {
+  place = before.search(key).place
+  is_counted(before.index, @index, place)
+    and before.comparisons_for(key) == depth(before.index.shape.nodes, place.slot())
+    and @index.stats.comparisons == before.index.stats.comparisons + before.comparisons_for(key)
+}
+
+// Whether 1 was added to this key's weight, or to that of the gap that it falls in, and to no
+// other. This goes by the keys alone, so it can't share a mistake with the search.
+pub spec fn DemandMap.has_credited(self, before: DemandMap<K, V>, key: K) -> Bool {
+  weights = @index.traffic.weights
+  old_weights = before.index.traffic.weights
+  if weights.size != old_weights.size { return false }
+  are_keys_right = every i, entry in @entries {
+    weights[2 * i + 1] == old_weights[2 * i + 1] + if @is_same_key(key, entry.0) { 1 } else { 0 }
+  }
+
+  are_gaps_right = every i in 0..=@entries.size {
+    weights[2 * i] == old_weights[2 * i] + if @falls_in_gap(key, i) { 1 } else { 0 }
+  }
+
+  are_keys_right and are_gaps_right
+}
+
+spec fn DemandMap.falls_in_gap(self, key: K, gap: Int) -> Bool {
+  0 <= gap <= @entries.size
+    and (gap == 0 or @compare(key, @entries[gap - 1].0) == :greater)
+    and (gap == @entries.size or @compare(key, @entries[gap].0) == :less)
+}
+
+// Whether a lookup of this key left the tree alone, unless a review was due and its rebuild saved
+// more than the threshold.
+pub spec fn DemandMap.has_followed_policy(self, before: DemandMap<K, V>, key: K) -> Bool {
+  nodes = before.index.shape.nodes
+  @index.is_kept_or_justified(before.index, nodes)
+    and @index.is_reviewed_on_time(before.index, nodes, before.comparisons_for(key))
 }
 
 spec fn is_total_order<K: Owned>(compare: fn(K, K) -> Order) -> Bool {

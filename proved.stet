@@ -11,6 +11,24 @@ pub fn get_is_peek(edit map: DemandMap<Int, Int>, key: Int) -> Int? {
   map.get(key)
 }
 
+// The right key or gap gains the weight, and any rebuild that follows is above the threshold.
+pub fn get_is_counted(edit map: DemandMap<Int, Int>, key: Int) {
+  claim map.has_counted_once(old map, key)
+  claim if map.has_total_order() { map.has_credited(old map, key) }
+  claim map.has_followed_policy(old map, key) and map.has_same_settings(old map)
+
+  _ = map.get(key)
+}
+
+// A value that's changed in place is stored under that key, and no other value changes.
+pub fn edit_then_peek(edit map: DemandMap<Int, Int>, key: Int, value: Int, other: Int) {
+  proved require map.has_total_order()
+  claim map.peek(key) == if (old map).peek(key) is none { none } else { value }
+  claim if not (old map).is_same_key(key, other) { map.peek(other) == (old map).peek(other) }
+
+  if edit map.get(key) is some(stored) { stored = value }
+}
+
 pub fn insert_then_peek(edit map: DemandMap<Int, Int>, key: Int, value: Int, other: Int) {
   proved require map.has_total_order()
   claim if succeeds { map.peek(key) == value }
