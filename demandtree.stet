@@ -9,7 +9,7 @@ import ./src/order
 import ./src/policy
 import ./src/shape { Search, depth, with_leaf, without_key }
 import ./src/traffic { Place, is_joined, is_split }
-import ./src/weights { from_traffic, is_as_given, max_total_weight, to_traffic }
+import ./src/weights { are_valid, from_traffic, is_as_given, max_total_weight, to_traffic }
 
 pub type Method = policy.Method
 pub type Options = policy.Options
@@ -50,7 +50,11 @@ pub fn DemandMap.of<K: Owned + Ordered + Key, V: Owned>(
   weights: Weights = Weights {},
   options: Options = Options {},
 ) -> DemandMap<K, V> fails OutOfOrder | WeightError {
-  claim if succeeds { result.has_total_order() }
+  claim succeeds
+    == ((every i in 1..entries.size { entries[i - 1].0 < entries[i].0 })
+      and are_valid(weights, entries.size))
+  claim if succeeds { result.is_built_from(old entries, weights, options) }
+  claim if succeeds { result.has_total_order() and result.has_natural_order() }
 
   DemandMap.ordered_by(natural_order, entries, weights, options)
 }
@@ -63,16 +67,10 @@ pub fn DemandMap.ordered_by(
   weights: Weights = Weights {},
   options: Options = Options {},
 ) -> DemandMap<K, V> fails OutOfOrder | WeightError {
-  claim if succeeds {
-    identical(result.entries, old entries)
-      and is_as_given(result.index.traffic, weights)
-      and result.index.options == options
-      and (result.stats().last_build == :exact) == (result.size() <= options.exact_limit)
-  }
-
-  claim if succeeds and result.stats().last_build == :exact {
-    is_cheapest(result.index.shape, result.index.traffic)
-  }
+  claim succeeds
+    == (is_each_below_next(old entries, old compare) and are_valid(weights, old entries.size))
+  claim if succeeds { result.is_built_from(old entries, weights, options) }
+  claim if succeeds { identical(result.compare, old compare) }
 
   for position in 1..entries.size {
     if compare(entries[position - 1].0, entries[position].0) != :less {
@@ -236,16 +234,43 @@ pub fn DemandMap.stats(self) -> Stats { @index.stats }
 
 // The weights that were supplied, plus the lookups since. Pass them to `of` to start another map
 // with what this one has learned.
-pub fn DemandMap.weights(self) -> Weights { from_traffic(@index.traffic) }
+pub fn DemandMap.weights(self) -> Weights {
+  claim result.keys is not none and result.gaps is not none and is_as_given(@index.traffic, result)
+
+  from_traffic(@index.traffic)
+}
 
 // The claims above are written in terms of these definitions.
 
 pub spec fn DemandMap.has_total_order(self) -> Bool { is_total_order(@compare) }
 
+pub spec fn DemandMap.has_natural_order<K: Owned + Ordered, V: Owned>(self) -> Bool {
+  every a: K {
+    every b: K {
+      (@compare(a, b) == :less) == (a < b) and @is_same_key(a, b) == (a == b)
+    }
+  }
+}
+
 pub spec fn DemandMap.is_same_key(self, a: K, b: K) -> Bool { @compare(a, b) == :equal }
 
 pub spec fn DemandMap.has_same_settings(self, other: DemandMap<K, V>) -> Bool {
   identical(@compare, other.compare) and @index.options == other.index.options
+}
+
+// Whether this is a new map that has just what the user gave it. Within their size limit, its tree
+// is the cheapest for their weights.
+pub spec fn DemandMap.is_built_from(
+  self,
+  entries: [(K, V)],
+  weights: Weights,
+  options: Options,
+) -> Bool {
+  identical(@entries, entries)
+    and is_as_given(@index.traffic, weights)
+    and @index.options == options
+    and @index.is_freshly_built()
+    and @index.is_unused()
 }
 
 // Whether one lookup of this key was counted, where its search ended and with its comparisons.
@@ -295,6 +320,13 @@ spec fn is_total_order<K: Owned>(compare: fn(K, K) -> Order) -> Bool {
       }
     }
   }
+}
+
+spec fn is_each_below_next<K: Owned, V: Owned>(
+  entries: [(K, V)],
+  compare: fn(K, K) -> Order,
+) -> Bool {
+  every i in 1..entries.size { compare(entries[i - 1].0, entries[i].0) == :less }
 }
 
 spec fn ascend<K: Owned, V: Owned>(entries: [(K, V)], compare: fn(K, K) -> Order) -> Bool {

@@ -29,6 +29,7 @@ WeightError is Shown {
 }
 
 pub fn to_traffic(weights: Weights, key_count: Size) -> Traffic fails WeightError {
+  claim succeeds == are_valid(weights, key_count)
   claim if succeeds {
     result.key_count() == key_count and is_as_given(result, weights)
   }
@@ -52,6 +53,20 @@ pub fn from_traffic(traffic: Traffic) -> Weights {
     keys: List.filled_by(traffic.key_count(), i => Int(traffic.weights[2 * i + 1])),
     gaps: List.filled_by(traffic.key_count() + 1, i => Int(traffic.weights[2 * i])),
   }
+}
+
+// Whether there's a weight for each key and gap, none is negative, and they add up to at most 2^62.
+pub spec fn are_valid(weights: Weights, key_count: Int) -> Bool {
+  key_total = if weights.keys is some(keys) { keys.sum() } else { key_count }
+  gap_total = if weights.gaps is some(gaps) { gaps.sum() } else { 0 }
+  is_valid_list(weights.keys, key_count)
+    and is_valid_list(weights.gaps, key_count + 1)
+    and key_total + gap_total <= (1 << 62)
+}
+
+spec fn is_valid_list(given: List<Int>?, count: Int) -> Bool {
+  list = given else return true
+  list.size == count and every weight in list { weight >= 0 }
 }
 
 pub spec fn is_as_given(traffic: Traffic, weights: Weights) -> Bool {
