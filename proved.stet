@@ -1,10 +1,10 @@
 // Laws about several calls, in a user's terms. This file is only here for its proofs.
 
-import ./demandtree { DemandMap }
+import ./demandtree { DemandMap, Order, natural_order }
 
 // A lookup is counted once. Neither that nor any rebuild that follows changes what the map holds.
-pub fn get_is_peek(edit map: DemandMap<Int, Int>, key: Int) -> Int? {
-  claim result == (old map).peek(key) and map.entries() == (old map).entries()
+pub fn get_is_peek<K: Owned + Copy>(edit map: DemandMap<K, Int>, key: K) -> Int? {
+  claim result == (old map).peek(key) and identical(map.entries(), (old map).entries())
   claim map.stats().hits == (old map).stats().hits + if result is none { 0 } else { 1 }
   claim map.stats().misses == (old map).stats().misses + if result is none { 1 } else { 0 }
 
@@ -12,7 +12,7 @@ pub fn get_is_peek(edit map: DemandMap<Int, Int>, key: Int) -> Int? {
 }
 
 // The right key or gap gains the weight, and any rebuild that follows is above the threshold.
-pub fn get_is_counted(edit map: DemandMap<Int, Int>, key: Int) {
+pub fn get_is_counted<K: Owned + Copy>(edit map: DemandMap<K, Int>, key: K) {
   claim map.has_counted_once(old map, key)
   claim if map.has_total_order() { map.has_credited(old map, key) }
   claim map.has_followed_policy(old map, key) and map.has_same_settings(old map)
@@ -21,32 +21,49 @@ pub fn get_is_counted(edit map: DemandMap<Int, Int>, key: Int) {
 }
 
 // A value that's changed in place is stored under that key, and no other value changes.
-pub fn edit_then_peek(edit map: DemandMap<Int, Int>, key: Int, value: Int, other: Int) {
-  proved require map.has_total_order()
-  claim map.peek(key) == if (old map).peek(key) is none { none } else { value }
-  claim if not (old map).is_same_key(key, other) { map.peek(other) == (old map).peek(other) }
+pub fn edit_then_peek<K: Owned + Copy>(edit map: DemandMap<K, Int>, key: K, value: Int, other: K) {
+  spec is_ordered = (old map).has_total_order()
+
+  claim if is_ordered {
+    map.peek(key) == if (old map).peek(key) is none { none } else { value }
+  }
+
+  claim if is_ordered and not (old map).is_same_key(key, other) {
+    map.peek(other) == (old map).peek(other)
+  }
 
   if edit map.get(key) is some(stored) { stored = value }
 }
 
-pub fn insert_then_peek(edit map: DemandMap<Int, Int>, key: Int, value: Int, other: Int) {
-  proved require map.has_total_order()
-  claim if succeeds { map.peek(key) == value }
-  claim if not (old map).is_same_key(key, other) { map.peek(other) == (old map).peek(other) }
+pub fn insert_then_peek<K: Owned + Copy>(
+  edit map: DemandMap<K, Int>,
+  key: K,
+  value: Int,
+  other: K,
+) {
+  spec is_ordered = (old map).has_total_order()
+
+  claim if is_ordered and succeeds { map.peek(key) == value }
+  claim if is_ordered and not (old map).is_same_key(key, other) {
+    map.peek(other) == (old map).peek(other)
+  }
 
   _ = map.insert(key, value)
 }
 
-pub fn remove_then_peek(edit map: DemandMap<Int, Int>, key: Int, other: Int) {
-  proved require map.has_total_order()
-  claim map.peek(key) is none
-  claim if not (old map).is_same_key(key, other) { map.peek(other) == (old map).peek(other) }
+pub fn remove_then_peek<K: Owned + Copy>(edit map: DemandMap<K, Int>, key: K, other: K) {
+  spec is_ordered = (old map).has_total_order()
+
+  claim if is_ordered { map.peek(key) is none }
+  claim if is_ordered and not (old map).is_same_key(key, other) {
+    map.peek(other) == (old map).peek(other)
+  }
 
   _ = map.remove(key)
 }
 
 // A map that's built in the natural order finds just what it was given.
-pub fn build_then_peek(entries: List<(Int, Int)>, key: Int) -> Int? {
+pub fn build_then_peek<K: Owned + Copy + Ordered + Key>(entries: List<(K, Int)>, key: K) -> Int? {
   claim if succeeds {
     (result is none) == entries.all(entry => entry.0 != key) and every entry in entries {
       if entry.0 == key { result == entry.1 }
@@ -54,4 +71,68 @@ pub fn build_then_peek(entries: List<(Int, Int)>, key: Int) -> Int? {
   }
 
   DemandMap.of(entries).peek(key)
+}
+
+// So does a map that's built in any other total order.
+pub fn order_then_peek<K: Owned + Copy>(
+  take compare: fn(K, K) -> Order,
+  entries: List<(K, Int)>,
+  key: K,
+) -> DemandMap<K, Int> {
+  claim if succeeds and result.has_total_order() {
+    (result.peek(key) is none) == entries.all(entry => compare(key, entry.0) != :equal)
+      and every entry in entries {
+        if compare(key, entry.0) == :equal { result.peek(key) == entry.1 }
+      }
+  }
+
+  DemandMap.ordered_by(compare, entries)
+}
+
+// A generic claim is only proved for the types and comparisons that a program uses, so the rest of
+// this file uses the map with each kind of key.
+
+pub fn with_int_keys(entries: List<(Int, Int)>, key: Int) {
+  _ = build_then_peek(entries, key)
+  reach_every_claim(DemandMap.of(entries), key)
+}
+
+pub fn with_text_keys(entries: List<(Text, Int)>, key: Text) {
+  _ = build_then_peek(entries, key)
+  reach_every_claim(DemandMap.of(entries), key)
+}
+
+// The map can only learn about a key by comparing it, so a key of any type might as well be an id.
+pub data AnyKey { id: Int }
+
+// The proofs have to hold for every table of answers. If the keys that a program compares are
+// numbered from 0, some table gives just their order, and it's total if theirs is.
+fn by_table(a: AnyKey, b: AnyKey, answers: Map<(Int, Int), Order>) -> Order {
+  answers.get((a.id, b.id)) else natural_order(a.id, b.id)
+}
+
+pub fn with_any_order(answers: Map<(Int, Int), Order>, entries: List<(AnyKey, Int)>, key: AnyKey) {
+  reach_every_claim(order_then_peek<AnyKey>(by_table(_, _, answers), entries, key), key)
+}
+
+// The laws ask for a total order. That doesn't rule out one in which different keys are the same.
+pub fn ignoring_case_is_total(entries: List<(Text, Int)>) -> DemandMap<Text, Int> {
+  claim if succeeds { result.has_total_order() }
+
+  DemandMap<Text, Int>.ordered_by(ignoring_case, entries)
+}
+
+fn ignoring_case(a: Text, b: Text) -> Order { natural_order(a.lower_ascii(), b.lower_ascii()) }
+
+// Each claim is proved for all arguments, so it doesn't matter which these calls pass.
+fn reach_every_claim<K: Owned + Copy>(take map: DemandMap<K, Int>, key: K) {
+  _ = map.has(key)
+  _ = map.peek(key)
+  _ = map.rebuild()
+  _ = map.weights()
+  _ = get_is_peek(edit map, key)
+  get_is_counted(edit map, key)
+  edit_then_peek(edit map, key, 0, key)
+  insert_then_peek(edit map, key, 0, key)
+  remove_then_peek(edit map, key, key)
 }
