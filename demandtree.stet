@@ -196,12 +196,25 @@ pub fn DemandMap.entries(self) -> [(K, V)] { @entries }
 
 // The entries whose keys are at least `low` and less than `high`, in ascending order.
 pub fn DemandMap.range(self, low: K, high: K) -> [(K, V)] {
+  claim if @has_total_order() {
+    identical(
+      result,
+      @entries.filter(
+        entry => @compare(entry.0, low) != :less and @compare(entry.0, high) == :less
+      ),
+    )
+  }
+
   start = @rank(low)
   @entries[start..max(start, @rank(high))]
 }
 
 // The number of keys that are less than this one, which is its position in `entries` if it's there.
 pub fn DemandMap.rank(self, key: K) -> Size {
+  claim if @has_total_order() {
+    result == @entries.count(entry => @compare(entry.0, key) == :less)
+  }
+
   @entries.partition_point(entry => @compare(entry.0, key) == :less)
 }
 
@@ -216,7 +229,13 @@ fn DemandMap.locate(self, key: K) -> Place {
 }
 
 // Says what a rebuild would save, without making one. It takes as long as a rebuild does.
-pub fn DemandMap.report(self) -> Report { @index.report() }
+pub fn DemandMap.report(self) -> Report {
+  claim result.current_cost == @index.cost() and result.total_weight == @total_weight()
+  claim result.saving == result.current_cost - result.rebuilt_cost
+  claim (result.method == :exact) == (@entries.size <= @index.options.exact_limit)
+
+  @index.report()
+}
 
 // Rebuilds the tree for the current weights, whatever the saving, and says what that saved. If an
 // approximate tree would cost more than the current one, the current one stays.
@@ -228,7 +247,11 @@ pub fn DemandMap.rebuild(edit self) -> Report {
   @index.rebuild()
 }
 
-pub fn DemandMap.total_weight(self) -> Weight { @index.traffic.total }
+pub fn DemandMap.total_weight(self) -> Weight {
+  claim result == @index.traffic.weights.sum()
+
+  @index.traffic.total
+}
 
 pub fn DemandMap.stats(self) -> Stats { @index.stats }
 

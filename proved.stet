@@ -128,6 +128,8 @@ fn ignoring_case(a: Text, b: Text) -> Order { natural_order(a.lower_ascii(), b.l
 fn reach_every_claim<K: Owned + Copy>(take map: DemandMap<K, Int>, key: K) {
   _ = map.has(key)
   _ = map.peek(key)
+  _ = map.range(key, key)
+  _ = map.report()
   _ = map.rebuild()
   _ = map.weights()
   _ = get_is_peek(edit map, key)
