@@ -1,12 +1,20 @@
 // Compares the package, as a user sees it, with a plain list that's searched from the start.
-import demandtree { DemandMap, Options, Threshold, Weights }
+import demandtree { DemandMap, Options, Order, Threshold, Weights, natural_order }
 import random
 
-type Key = Int where 0 <= it < 60
-type Step = get(Key) | insert(Key, u8) | remove(Key) | rebuild
+type KeyNumber = Int where 0 <= it < 60
 
-// The keys are even, so the odd numbers beside them can probe every gap.
-data Row { key: Int, value: Int, weight: Int, gap_after: Int }
+type Step =
+  | get(KeyNumber)
+  | has(KeyNumber)
+  | insert(KeyNumber, u8)
+  | remove(KeyNumber)
+  | range(KeyNumber, KeyNumber)
+  | rebuild
+
+// The model knows a key by a number that sorts as it does, so it never calls the map's comparison.
+// Those numbers are even, so the odd ones beside them can probe every gap.
+data Row { key: Int, spelling: Int, value: Int, weight: Int, gap_after: Int }
 data Model { first_gap: Int = 0, rows: List<Row> = [], hits: Int = 0, misses: Int = 0 }
 
 fn Model.gap(self, position: Int) -> edit Int {
@@ -20,34 +28,60 @@ fn Model.weights(self) -> Weights {
   }
 }
 
+// A map, and a way to make its keys from the model's numbers. Some orders have several spellings
+// of one key, so each step uses another.
+data Subject<K: Owned> { map: DemandMap<K, Int>, spell: fn(Int, Int) -> K, spelling: Int = 0 }
+
+fn Subject.key(self, number: Int) -> K { @spell(number, @spelling) }
+
 // What the map's tree would cost for the model's weights.
-fn Model.cost_in(self, map: DemandMap<Int, Int>) -> Int {
-  @first_gap * map.comparisons_for(-1) + @rows.sum(row => {
-    row.weight * map.comparisons_for(row.key) + row.gap_after * map.comparisons_for(row.key + 1)
+fn Subject.cost_for(self, model: Model) -> Int {
+  model.first_gap * @map.comparisons_for(@key(-1)) + model.rows.sum(row => {
+    row.weight * @map.comparisons_for(@key(row.key))
+      + row.gap_after * @map.comparisons_for(@key(row.key + 1))
   })
 }
 
-fn look_up(edit map: DemandMap<Int, Int>, edit model: Model, key: Int, threshold: Threshold) {
-  before = copy map
-  if edit model.rows.first_where(row => row.key == key) is some(row) {
-    expect map.get(key) == row.value
+// Counts a lookup, and returns the value that it should find.
+fn Model.look_up(edit self, key: Int) -> Int? {
+  if edit @rows.first_where(row => row.key == key) is some(row) {
     row.weight += 1
-    model.hits += 1
-  } else {
-    expect map.get(key) is none
-    model.gap(model.rows.count(row => row.key < key)) += 1
-    model.misses += 1
+    @hits += 1
+    return row.value
   }
 
-  expect map.stats().comparisons == before.stats().comparisons + before.comparisons_for(key)
+  @gap(@rows.count(row => row.key < key)) += 1
+  @misses += 1
+  none
+}
+
+fn look_up<K: Owned + Copy>(
+  edit subject: Subject<K>,
+  edit model: Model,
+  number: Int,
+  threshold: Threshold,
+  by_get: Bool,
+) {
+  before = copy subject
+  key = subject.key(number)
+  value = model.look_up(number)
+  if by_get {
+    expect subject.map.get(key) == value
+  } else {
+    expect subject.map.has(key) == (value is not none)
+  }
+
+  stats = subject.map.stats()
+  expect stats.comparisons == before.map.stats().comparisons + before.map.comparisons_for(key)
 
   // Each lookup is reviewed here, so a saving above the threshold is either made or isn't there.
-  old_cost = model.cost_in(before)
-  if map.stats().rebuilds > before.stats().rebuilds {
-    expect is_above(threshold, old_cost - model.cost_in(map), old_cost)
+  old_cost = before.cost_for(model)
+  if stats.rebuilds > before.map.stats().rebuilds {
+    expect is_above(threshold, old_cost - subject.cost_for(model), old_cost)
   } else {
-    expect model.cost_in(map) == old_cost
-    expect map.size() == 0 or not is_above(threshold, Int(map.report().saving), old_cost)
+    expect subject.cost_for(model) == old_cost
+    expect model.rows.is_empty()
+      or not is_above(threshold, Int(subject.map.report().saving), old_cost)
   }
 }
 
@@ -59,8 +93,8 @@ fn is_above(threshold: Threshold, saving: Int, cost: Int) -> Bool {
   }
 }
 
-fn insert(edit map: DemandMap<Int, Int>, edit model: Model, key: Int, value: Int, weight: u8) {
-  replaced = map.insert(key, value, weight)
+fn insert<K: Owned>(edit subject: Subject<K>, edit model: Model, key: Int, value: Int, weight: u8) {
+  replaced = subject.map.insert(subject.key(key), value, weight)
   if edit model.rows.first_where(row => row.key == key) is some(row) {
     expect replaced == row.value
     row.value = value
@@ -71,11 +105,11 @@ fn insert(edit map: DemandMap<Int, Int>, edit model: Model, key: Int, value: Int
   position = model.rows.count(row => row.key < key)
   gap_after = model.gap(position) / 2
   model.gap(position) -= gap_after
-  model.rows.insert(position, Row { key, value, weight, gap_after })
+  model.rows.insert(position, Row { key, spelling: subject.spelling, value, weight, gap_after })
 }
 
-fn remove(edit map: DemandMap<Int, Int>, edit model: Model, key: Int) {
-  removed = map.remove(key)
+fn remove<K: Owned>(edit subject: Subject<K>, edit model: Model, key: Int) {
+  removed = subject.map.remove(subject.key(key))
   position = model.rows.find_where(row => row.key == key) else {
     expect removed is none
     return
@@ -86,46 +120,114 @@ fn remove(edit map: DemandMap<Int, Int>, edit model: Model, key: Int) {
   model.gap(position) += row.weight + row.gap_after
 }
 
-fn run(steps: [Step], rebuild_above: Threshold, exact_limit: Size) {
-  options = Options { rebuild_above, exact_limit, review_every: 1 }
-  var map = DemandMap<Int, Int>.of([], options: options), model = Model {}
+fn Subject.entries_for(self, rows: [Row]) -> List<(K, Int)> {
+  rows.map(row => (@spell(row.key, row.spelling), row.value))
+}
+
+fn run<K: Owned + Copy + Equal>(take subject: Subject<K>, steps: [Step], options: Options) {
+  var model = Model {}
   for number, step in steps {
+    subject.spelling = number
     match step {
-      :get(key) => look_up(edit map, edit model, 2 * key, rebuild_above)
-      :insert(key, weight) => insert(edit map, edit model, 2 * key, number, weight)
-      :remove(key) => remove(edit map, edit model, 2 * key)
+      :get(key) | :has(key) =>
+        look_up(edit subject, edit model, 2 * key, options.rebuild_above, by_get: step is :get(_))
+      :insert(key, weight) => insert(edit subject, edit model, 2 * key, number, weight)
+      :remove(key) => remove(edit subject, edit model, 2 * key)
+      :range(low, high) => {
+        rows = model.rows.filter(row => 2 * low <= row.key < 2 * high)
+        expect subject.map.range(subject.key(2 * low), subject.key(2 * high))
+          == subject.entries_for(rows)
+        expect subject.map.rank(subject.key(2 * low)) == model.rows.count(row => row.key < 2 * low)
+      }
       :rebuild => {
-        old_cost = model.cost_in(map)
-        report = map.report()
-        expect map.rebuild() == report and report.current_cost == old_cost
-        expect report.saving == old_cost - model.cost_in(map) and report.saving >= 0
-        expect (report.method == :exact) == (model.rows.size <= exact_limit)
+        old_cost = subject.cost_for(model)
+        report = subject.map.report()
+        expect subject.map.rebuild() == report and report.current_cost == old_cost
+        expect report.saving == old_cost - subject.cost_for(model) and report.saving >= 0
+        expect (report.method == :exact) == (model.rows.size <= options.exact_limit)
       }
     }
 
-    expect map.entries() == model.rows.map(row => (row.key, row.value))
-    expect model.rows.all(row => map.peek(row.key) == row.value)
+    map = subject.map
+    expect map.entries() == subject.entries_for(model.rows) and map.size() == model.rows.size
+    expect model.rows.all(row => map.peek(subject.key(row.key)) == row.value)
     expect map.weights() == model.weights()
     expect map.stats().hits == model.hits and map.stats().misses == model.misses
   }
 }
 
+type KeyKind = ints | descending_ints | texts | texts_ignoring_case | pairs
+
+fn run_with(kind: KeyKind, steps: [Step], rebuild_above: Threshold, exact_limit: Size) {
+  options = Options { rebuild_above, exact_limit, review_every: 1 }
+  match kind {
+    :ints => run(in_natural_order<Int>(int_key, options), steps, options)
+    :descending_ints => run(ordered_by<Int>(descending, negated_key, options), steps, options)
+    :texts => run(in_natural_order<Text>(text_key, options), steps, options)
+    :texts_ignoring_case => run(ordered_by<Text>(ignoring_case, cased_key, options), steps, options)
+    :pairs => run(in_natural_order<(Text, Int)>(pair_key, options), steps, options)
+  }
+}
+
+fn in_natural_order<K: Owned + Ordered + Key>(
+  take spell: fn(Int, Int) -> K,
+  options: Options,
+) -> Subject<K> {
+  Subject { map: DemandMap<K, Int>.of([], options: options), spell }
+}
+
+fn ordered_by<K: Owned>(
+  take compare: fn(K, K) -> Order,
+  take spell: fn(Int, Int) -> K,
+  options: Options,
+) -> Subject<K> {
+  Subject { map: DemandMap<K, Int>.ordered_by(compare, [], options: options), spell }
+}
+
+fn descending(a: Int, b: Int) -> Order { natural_order(b, a) }
+fn ignoring_case(a: Text, b: Text) -> Order { natural_order(a.lower_ascii(), b.lower_ascii()) }
+
+fn int_key(number: Int, _spelling: Int) -> Int { number }
+fn negated_key(number: Int, _spelling: Int) -> Int { -number }
+
+// These begin with the empty text. Many are prefixes of others, and most aren't ASCII.
+fn text_key(number: Int, _spelling: Int) -> Text {
+  "é".repeat((number + 1) / 8) + "a".repeat((number + 1) % 8)
+}
+
+fn cased_key(number: Int, spelling: Int) -> Text {
+  "{["key", "KEY", "Key"][spelling % 3]} {(number + 1).zero_pad(3)}"
+}
+
+fn pair_key(number: Int, _spelling: Int) -> (Text, Int) {
+  ("a".repeat((number + 1) / 8), (number + 1) % 8)
+}
+
 test "the map agrees with a plain list" (steps: [Step], threshold: Threshold, exact_limit: u8) {
-  run(steps, threshold, exact_limit)
+  for kind in KeyKind.all { run_with(kind, steps, threshold, exact_limit) }
 }
 
 // Generated lists are too short to fill the map, and so to reach the approximation's sampling.
-test "the map agrees with a plain list over a long run" {
-  var rng = random.new(each(0..3))
-  steps = List.filled_by(600, _ => {
-    key = Key(rng.below(60))
-    match rng.below(20) {
+fn long_run(seed: Int) -> List<Step> {
+  var rng = random.new(seed)
+  List.filled_by(660, _ => {
+    key = KeyNumber(rng.below(60))
+    match rng.below(22) {
       0 => Step.rebuild
       1..=2 => :remove(key)
       3..=9 => :insert(key, u8(rng.below(4)))
-      else => :get(Key(key * key / 60))
+      10 => :range(key, KeyNumber(rng.below(60)))
+      11 => :has(key)
+      else => :get(KeyNumber(key * key / 60))
     }
   })
+}
 
-  run(steps, each(Threshold.percent(2), :comparisons(5), :manual), each(0, 40))
+test "the map agrees with a plain list over a long run" {
+  threshold = each(Threshold.percent(2), :comparisons(5), :manual)
+  run_with(:ints, long_run(each(0..3)), threshold, each(0, 40))
+}
+
+test "each kind of key agrees with a plain list over a long run" {
+  run_with(each(KeyKind.all), long_run(3), :percent(2), each(0, 40))
 }
