@@ -7,7 +7,7 @@ import ./src/exact { is_cheapest }
 import ./src/index { Index, is_counted }
 import ./src/order
 import ./src/policy
-import ./src/shape { Search, depth, with_leaf, without_key }
+import ./src/shape { Search, Shape, depth, with_leaf, without_key }
 import ./src/traffic { Place, is_joined, is_split }
 import ./src/weights { are_valid, from_traffic, is_as_given, max_total_weight, to_traffic }
 
@@ -96,6 +96,7 @@ pub fn DemandMap.has(edit self, key: K) -> Bool {
   claim @has_counted_once(old self, key)
   claim if @has_total_order() { @has_credited(old self, key) }
   claim @has_followed_policy(old self, key)
+  claim Shape.search.calls.size == 1
   claim identical(@entries, old @entries) and result == ((old self).peek(key) is not none)
 
   @look_up(key).place is :key(_)

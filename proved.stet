@@ -1,6 +1,7 @@
 // Laws about several calls, in a user's terms. This file is only here for its proofs.
 
 import ./demandtree { DemandMap, Order, natural_order }
+import ./src/shape { Shape }
 
 // A lookup is counted once. Neither that nor any rebuild that follows changes what the map holds.
 pub fn get_is_peek<K: Owned + Copy>(edit map: DemandMap<K, Int>, key: K) -> Int? {
@@ -11,11 +12,13 @@ pub fn get_is_peek<K: Owned + Copy>(edit map: DemandMap<K, Int>, key: K) -> Int?
   map.get(key)
 }
 
-// The right key or gap gains the weight, and any rebuild that follows is above the threshold.
+// The right key or gap gains the weight, and any rebuild that follows is above the threshold. The
+// tree is searched just once.
 pub fn get_is_counted<K: Owned + Copy>(edit map: DemandMap<K, Int>, key: K) {
   claim map.has_counted_once(old map, key)
   claim if map.has_total_order() { map.has_credited(old map, key) }
   claim map.has_followed_policy(old map, key) and map.has_same_settings(old map)
+  claim Shape.search.calls.size == 1
 
   _ = map.get(key)
 }
