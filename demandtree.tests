@@ -61,6 +61,16 @@ test "weights are checked" {
   expect heaviest.has(10)
 }
 
+test "a refusal says what's wrong" {
+  expect "{OutOfOrder { position: 2 }}" == "the key at position 2 is repeated or out of order"
+  expect WeightError.all.map(error => "{error}") == [
+    "there has to be one key weight for each key",
+    "there has to be one more gap weight than there are keys",
+    "a weight can't be negative",
+    "the weights add up to more than 2^62",
+  ]
+}
+
 fn ignoring_case(a: Text, b: Text) -> Order { natural_order(a.lower_ascii(), b.lower_ascii()) }
 
 test "keys can have an order of the user's own" {
@@ -76,6 +86,11 @@ test "an insert splits its gap's weight, and a removal joins it again" {
   expect map.weights() == Weights { keys: [4, 6], gaps: [1, 12, 2] }
 }
 
+test "by default, a new key weighs 1" {
+  var map = DemandMap.of(tens(0))
+  expect map.insert(5, "new") is none and map.weights() == Weights { keys: [1], gaps: [0, 0] }
+}
+
 test "replacing a value or removing a missing key changes no weight" {
   var map = DemandMap.of(tens(2))
   expect map.insert(10, "new", weight: 50) == "#1" and map.remove(11) is none
@@ -86,6 +101,15 @@ test "a key that's too heavy is refused, and changes nothing" {
   var map = DemandMap.of(tens(1))
   expect map.insert(5, "new", weight: Int.max_value()) fails WeightError.too_heavy
   expect map.size() == 1 and map.total_weight() == 1
+}
+
+test "lookups are still counted past 2^62, though new keys and new maps are then refused" {
+  var map = DemandMap.of(tens(40), options: Options { review_every: 1, exact_limit: each(0, 100) })
+  expect map.insert(5, "new", weight: (1 << 62) - 40) is none
+  expect map.has(400) and map.total_weight() == (1 << 62) + 1 and map.comparisons_for(5) == 1
+  expect map.insert(6, "new", weight: 0) fails WeightError.too_heavy
+  expect DemandMap.of(copy map.entries(), map.weights()) fails WeightError.too_heavy
+  expect map.insert(5, "newer") == "new" and map.remove(5) == "newer"
 }
 
 test "a range has its low key and not its high one" {
@@ -127,6 +151,14 @@ test "an approximation doesn't replace a better tree" {
   approximated = DemandMap.of(copy map.entries(), map.weights(), Options { exact_limit: 0 })
   expect approximated.report().current_cost > current_cost
   expect map.rebuild().saving == 0 and map.report().current_cost == current_cost
+  expect map.stats().rebuilds == 1 and map.stats().last_build == :approximate
+}
+
+test "a chain of keys with no weight is only balanced on request, since that saves nothing" {
+  var map = DemandMap.of(tens(0), options: Options { review_every: 1, exact_limit: each(0, 100) })
+  for key in 0..63 { _ = map.insert(key, "", weight: 0) }
+  expect map.comparisons_for(62) == 63
+  expect map.rebuild().saving == 0 and map.comparisons_for(62) == 6
 }
 
 // With three keys, n lookups of the last make the cost 5 + 2n. A rebuild would save n - 1.

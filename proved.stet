@@ -82,6 +82,10 @@ pub fn order_then_peek<K: Owned + Copy>(
   entries: List<(K, Int)>,
   key: K,
 ) -> DemandMap<K, Int> {
+  claim if succeeds {
+    identical(result.entries(), entries) and result.size() == entries.size
+  }
+
   claim if succeeds and result.has_total_order() {
     (result.peek(key) is none) == entries.all(entry => compare(key, entry.0) != :equal)
       and every entry in entries {

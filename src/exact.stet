@@ -146,6 +146,11 @@ fn most_central_best_root(costs: Table, low: Size, high: Size) -> Size {
   proved require covers(costs, low, high)
   claim low <= result < high
   claim is_best_root(costs.weights, low, result, high)
+  claim every root in low..high {
+    if cost_under(costs.weights, low, root, high) == cost_under(costs.weights, low, result, high) {
+      (result - (low + high) / 2).abs() <= (root - (low + high) / 2).abs()
+    }
+  }
 
   middle = (low + high) / 2
   var best = low, lowest = costs.under(low, low, high)

@@ -55,6 +55,13 @@ test "keys with no weight are balanced" {
   expect height(cheapest_tree(traffic_of(weights))) == 8
 }
 
+test "of equally cheap trees, it picks the one whose root is in the middle" {
+  // Either outer key at the root would cost 9 too, with the other one below it.
+  traffic = traffic_of([0, 2, 0, 1, 0, 2, 0])
+  shape = cheapest_tree(traffic)
+  expect shape.nodes == [1, 0, 0] and measured_cost(shape, traffic) == 9
+}
+
 test "weights that double make a chain, whose cost is too large for an Int" {
   traffic = traffic_of(List.filled_by(126, slot => if slot % 2 == 1 { 1 << (slot / 2) } else { 0 }))
   shape = cheapest_tree(traffic)
