@@ -38,8 +38,10 @@ fn fill_table(traffic: Traffic) -> Table {
 
   var roots = List<Size>()
   for length in 1..key_count + 1 {
-    // The table has the costs of all shorter runs, but only the last row's roots are needed.
+    // The table has the costs of all shorter runs.
     invariant costs.weights == traffic.weights and has_rows(costs, length)
+
+    // Only the last row's roots are needed, to bound those of the next.
     invariant length == 1 or are_best_roots(roots, traffic.weights, length - 1)
 
     row = next_row(costs, roots, totals, key_count, length)

@@ -163,5 +163,6 @@ proof fn best_between_is_best(
     quadrangle(weights, low, low + 1, last, other)
   }
 
+  // So no root is cheaper, whether it's between those two or outside them.
   unbeaten_root_is_best(weights, low, root, high)
 }
