@@ -18,7 +18,9 @@
 - If a split gap's weight is odd, the lower gap gets the extra 1.
 - Inserting a key that's already there replaces its value, and keeps its stored key and its weight.
 - Inserting a new key fails, and changes nothing, if the total weight would then be over 2^62.
+- Lookups are still counted once they take the total weight over 2^62. `of` then refuses that map's `weights()`.
 - An insert or a removal isn't a hit or a miss. A new key's depth counts toward the next review, and a removal never starts one.
+- Each review starts the count toward the next one again, whether or not it rebuilds, and so does `rebuild()`.
 - The label in `stats()` says how the last build was made. Later lookups, inserts and removals don't change it.
 - If an approximate tree would cost more than the current one, a rebuild keeps the current one and saves 0. It still counts as an approximate rebuild.
 - Among equally cheap trees, an exact build puts each root as near the middle of its keys as it can.

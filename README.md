@@ -63,22 +63,29 @@ A report or a review takes about as long as a build, and a review runs inside th
 Load many entries with `of`. An insert doesn't rebalance the tree, so keys that are inserted in order form a chain until the next rebuild.
 
 ## What's proved
-Of the tree and its weights, whose code never sees a key:
-- An exact build or rebuild has the lowest cost of any binary search tree on those keys, for the weights at that moment. It's labeled exact just when the map is within `exact_limit`.
-- Counting a lookup adds 1 to the key or gap where the search ended, and to no other.
-- Inserting or removing a key shares out weights as the table says, and loses none.
-- The costs in a report are those of the real trees. A rebuild saves just what was reported, and never raises the cost.
-- The map rebuilds itself only if the saving exceeds the threshold, and does so whenever a review finds such a saving.
+**Building.** `of` and `ordered_by` refuse just the inputs that the table lists. Otherwise the map has your entries, weights and options, and no later call changes its options or its order.
 
-Of the map around them, for Int keys in their natural order:
-- The entries stay in order, and a lookup finds a key's value just when the key is there.
-- An insert or a removal changes no other entry, and a lookup or a rebuild changes none.
+**The cheapest tree.** An exact build or rebuild has the lowest cost of any binary search tree on those keys, for the weights at that moment. It's labeled exact just when the map is within `exact_limit`.
 
-The proofs are about calls that return. Indexes and overflow that aren't proved safe are checked at run time.
+**Entries.** They stay in order, and a lookup finds a key's value just when the key is there. An insert, a removal or a change through `get` leaves every other entry alone, and a lookup or a rebuild changes none. `range` and `rank` give just what a scan of the entries would.
+
+**Counting.** `get` and `has` add 1 to the key that you asked for, or to the gap that it falls in, and to no other. They search the tree once, and add one hit or one miss to `stats()`, with that search's comparisons. Inserting or removing a key shares out weights as the table says, and loses none.
+
+**Savings.** The costs in a report are those of the real trees. A rebuild saves just what was reported, and never raises the cost.
+
+**Automatic rebuilds.** `get`, `has` and `insert` rebuild only if the saving exceeds your threshold, and `remove` never does. A review falls due as `review_every` says, rebuilds whenever it finds such a saving, and starts the count again either way.
+
+### Where the proofs stop
+- They're about calls that return. Indexes and overflow that aren't proved safe are checked at run time.
+- The tree and its weights never see a key, so their proofs hold for every map. The map around them is proved for Int keys, for Text keys in their natural order or ignoring case, and for ids that are compared by any table of answers, all with Int values (proved.stet). Such a table can mimic any order of any type, but that last step is an argument, and not a proof.
+- What's said of order, and of finding the right key or gap, needs a total order. That's proved of those Int and Text orders, and nothing checks it of yours.
+- The schedule for reviews is proved of the tree's count, and of `get` and `has`. That the map's other calls don't disturb it is only tested.
 
 ## What's only tested
 - How close the approximation comes. It's within 1% of the lowest cost on 2,000 skewed keys, and within one comparison a lookup on generated weights.
 - That keys with no weight end up balanced, which also keeps a build's recursion shallow.
-- When reviews fall due, which inputs are refused, `range`, other types of key, and orders of your own.
+- The defaults of 5%, of 2,000 keys and of a new key's weight.
+- Which error a refusal gives, and its message.
+- That a lookup compares your key only with those on its path, and that `insert`, `remove`, `range` and `rank` use binary search.
 
-The tests also compare the map with a plain list, and the exact build with every tree on up to six keys.
+The tests also compare the exact build with every tree on up to six keys, and the map with a plain list, for Ints in both directions, Texts with and without case, and pairs. A script runs a million keys, and prints its times but doesn't check them.
