@@ -24,4 +24,3 @@
 - The label in `stats()` says how the last build was made. Later lookups, inserts and removals don't change it.
 - If an approximate tree would cost more than the current one, a rebuild keeps the current one and saves 0. It still counts as an approximate rebuild.
 - Among equally cheap trees, an exact build puts each root as near the middle of its keys as it can.
-- `of` doesn't take float keys, since a NaN has no place in the order. They need `ordered_by`.

@@ -35,6 +35,7 @@ A tree's *cost* is the sum of each weight times the comparisons that it takes to
 |-|-|
 | `DemandMap.of(entries, weights, options)` | Builds a map. It fails if the keys don't ascend, or if the weights are negative, of the wrong number, or over 2^62 in all. |
 | `DemandMap.ordered_by(compare, entries, …)` | The same, with a function of your own that returns `:less`, `:equal` or `:greater`. It has to be a total order. |
+| `natural_order(a, b)` | The order that `of` uses. Neither takes floats, since a NaN has no place in it. For those, give `ordered_by` a function that returns `natural_order(a.ordered_bits(), b.ordered_bits())`. NaN then comes last, and -0.0 is a different key from 0.0. |
 | `get(key)`, `has(key)` | Look a key up, and count the hit or the miss. A value from `get` can be changed in place. |
 | `peek(key)`, `comparisons_for(key)` | Give a key's value, or what looking it up would cost, and count nothing. |
 | `insert(key, value, weight)` | Stores a value, and returns the one that it replaces. A new key starts with `weight`, or 1, and the gaps beside it each get half of the gap that it splits. |
@@ -78,7 +79,7 @@ Load many entries with `of`. An insert doesn't rebalance the tree, so keys that 
 ### Where the proofs stop
 - They're about calls that return. Indexes and overflow that aren't proved safe are checked at run time.
 - The tree and its weights never see a key, so their proofs hold for every map. The map around them is proved for Int keys, for Text keys in their natural order or ignoring case, and for ids that are compared by any table of answers, all with Int values (proved.stet). Such a table can mimic any order of any type, but that last step is an argument, and not a proof.
-- What's said of order, and of finding the right key or gap, needs a total order. That's proved of those Int and Text orders, and nothing checks it of yours.
+- What's said of order, and of finding the right key or gap, needs a total order. That's proved of those Int and Text orders and of the one for F64s above, and nothing checks it of yours.
 - The schedule for reviews is proved of the tree's count, and of `get` and `has`. That the map's other calls don't disturb it is only tested.
 
 ## What's only tested

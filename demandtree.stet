@@ -40,11 +40,11 @@ pub type DemandMap<K: Owned, V: Owned> {
   claim if is_total_order(@compare) { ascend(@entries, @compare) }
   claim every method except [get] { @has_same_settings(old self) }
 
-// Compares two keys with `==` and `<`.
-pub fn natural_order<K: Ordered>(a: K, b: K) -> Order { order.natural(a, b) }
+// Compares two keys with `==` and `<`. Floats are left out, since a NaN has no place in that order.
+// Compare their `ordered_bits()`.
+pub fn natural_order<K: Ordered + Key>(a: K, b: K) -> Order { order.natural(a, b) }
 
-// Builds a map from entries whose keys are in ascending order, with none repeated. Floats are left
-// out, since a NaN has no place in the order.
+// Builds a map from entries whose keys ascend in their natural order, with none repeated.
 pub fn DemandMap.of<K: Owned + Ordered + Key, V: Owned>(
   take entries: List<(K, V)>,
   weights: Weights = Weights {},

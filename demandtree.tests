@@ -78,6 +78,21 @@ test "keys can have an order of the user's own" {
   expect map.get("BANANA") == 2 and map.get("Apricot") is none
 }
 
+fn float_order(a: F64, b: F64) -> Order { natural_order(a.ordered_bits(), b.ordered_bits()) }
+
+test "floats can be ordered by their bits, and then a NaN loses no other key" (numbers: List<F64>) {
+  keys = [1.0, F64.nan(), F64.nan(), 2.0, 1.0, -0.0, 0.0, F64.infinity()].list() + numbers
+  var map = DemandMap<F64, Int>.ordered_by(float_order, []), latest = Map<u64, Int>()
+  for value, key in keys {
+    _ = map.insert(key, value)
+    latest[key.ordered_bits()] = value
+  }
+
+  _ = map.rebuild()
+  expect map.size() == latest.size
+  for key in keys { expect map.get(key) == latest.get(key.ordered_bits()) }
+}
+
 test "an insert splits its gap's weight, and a removal joins it again" {
   var map = DemandMap.of(tens(2), Weights { keys: [4, 6], gaps: [1, 9, 2] })
   expect map.insert(15, "new", weight: 3) is none

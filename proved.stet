@@ -131,6 +131,15 @@ pub fn ignoring_case_is_total(entries: List<(Text, Int)>) -> DemandMap<Text, Int
 
 fn ignoring_case(a: Text, b: Text) -> Order { natural_order(a.lower_ascii(), b.lower_ascii()) }
 
+// This is the order that README.md gives for floats.
+pub fn float_order_is_total(entries: List<(F64, Int)>) -> DemandMap<F64, Int> {
+  claim if succeeds { result.has_total_order() }
+
+  DemandMap<F64, Int>.ordered_by(float_order, entries)
+}
+
+fn float_order(a: F64, b: F64) -> Order { natural_order(a.ordered_bits(), b.ordered_bits()) }
+
 // Each claim is proved for all arguments, so it doesn't matter which these calls pass.
 fn reach_every_claim<K: Owned + Copy>(take map: DemandMap<K, Int>, key: K) {
   _ = map.has(key)
