@@ -7,7 +7,7 @@ import ./src/exact { is_cheapest }
 import ./src/index { Index, is_counted }
 import ./src/order
 import ./src/policy
-import ./src/shape { Search, Shape, depth, with_leaf, without_key }
+import ./src/shape { Search, Shape, depth, without_key }
 import ./src/traffic { Place, is_joined, is_split }
 import ./src/weights { are_valid, from_traffic, is_as_given, max_total_weight, to_traffic }
 
@@ -159,7 +159,7 @@ pub fn DemandMap.insert(edit self, take key: K, take value: V, weight: Weight = 
       :gap(i) => result is none
         and identical(@entries, old @entries[..i] + [(old key, old value)] + old @entries[i..])
         and is_split(old @index.traffic.weights, @index.traffic.weights, i, weight)
-        and @index.is_kept_or_justified(old @index, with_leaf(old @index.shape.nodes, i))
+        and @index.is_reviewed_after_insert(old @index, i)
     }
   }
 
@@ -328,7 +328,7 @@ spec fn DemandMap.falls_in_gap(self, key: K, gap: Int) -> Bool {
     and (gap == @entries.size or @compare(key, @entries[gap].0) == :less)
 }
 
-// Whether a lookup of this key left the tree alone, unless a review was due and its rebuild saved
+// Whether a lookup of this key rebuilt the tree just if a review was due and a rebuild would save
 // more than the threshold.
 pub spec fn DemandMap.has_followed_policy(self, before: DemandMap<K, V>, key: K) -> Bool {
   nodes = before.index.shape.nodes

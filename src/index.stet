@@ -79,12 +79,7 @@ pub fn Index.insert_key(edit self, gap: Size, weight: Weight) {
   require gap <= @shape.key_count()
   claim is_split(old @traffic.weights, @traffic.weights, gap, weight)
   claim @traffic.total == old @traffic.total + weight and @stats.has_same_lookups(old @stats)
-  claim @is_kept_or_justified(old self, with_leaf(old @shape.nodes, gap))
-  claim @is_reviewed_on_time(
-    old self,
-    with_leaf(old @shape.nodes, gap),
-    depth(old @shape.nodes, 2 * gap) + 1,
-  )
+  claim @is_reviewed_after_insert(old self, gap)
 
   @traffic.insert_key(gap, weight)
   depth = @shape.insert_key(gap)
@@ -204,14 +199,24 @@ pub spec fn Index.is_kept_or_justified(self, before: Index, nodes: [Int]) -> Boo
 }
 
 // Whether these comparisons were counted toward the next review. Until that's due, the tree stays
-// as `nodes`. When it is, the count starts again, whether or not the review rebuilds.
+// as `nodes`. When it is, the count starts again, and no saving above the threshold is passed up.
 pub spec fn Index.is_reviewed_on_time(self, before: Index, nodes: [Int], comparisons: Int) -> Bool {
   count = before.comparisons_since_review + comparisons
   if calls_for_review(before.options, @shape.nodes.size, count) {
+    is_worth_rebuilding =
+      saves_enough(before.options.rebuild_above, @cost(), @report().rebuilt_cost)
     @comparisons_since_review == 0
+      and (@stats.rebuilds > before.stats.rebuilds or not is_worth_rebuilding)
   } else {
     @comparisons_since_review == count and @shape.nodes == nodes
   }
+}
+
+// Both of those rules, for a new key in this gap. Its depth counts toward the next review.
+pub spec fn Index.is_reviewed_after_insert(self, before: Index, gap: Int) -> Bool {
+  nodes = with_leaf(before.shape.nodes, gap)
+  @is_kept_or_justified(before, nodes)
+    and @is_reviewed_on_time(before, nodes, depth(before.shape.nodes, 2 * gap) + 1)
 }
 
 // Whether nothing has been counted yet.
