@@ -74,13 +74,12 @@ Load many entries with `of`. An insert doesn't rebalance the tree, so keys that 
 
 **Savings.** The costs in a report are those of the real trees. A rebuild saves just what was reported, and never raises the cost.
 
-**Automatic rebuilds.** `get`, `has` and `insert` rebuild only if the saving exceeds your threshold, and `remove` never does. A review falls due as `review_every` says, rebuilds whenever it finds such a saving, and starts the count again either way.
+**Automatic rebuilds.** `get`, `has` and `insert` rebuild only if the saving exceeds your threshold, and `remove` never does. A review falls due as `review_every` says, rebuilds whenever it finds such a saving, and starts the count again either way. `rebuild` restarts that count too, and removing a key or replacing a value by `insert` leaves it alone.
 
 ### Where the proofs stop
 - They're about calls that return. Indexes and overflow that aren't proved safe are checked at run time.
 - The tree and its weights never see a key, so their proofs hold for every map. The map around them is proved for Int keys, for Text keys in their natural order or ignoring case, and for ids that are compared by any table of answers, all with Int values (proved.stet). Such a table can mimic any order of any type, but that last step is an argument, and not a proof.
 - What's said of order, and of finding the right key or gap, needs a total order. That's proved of those Int and Text orders and of the one for F64s above, and nothing checks it of yours.
-- The schedule for reviews is proved of the tree's count, and of `get` and `has`. That the map's other calls don't disturb it is only tested.
 
 ## What's only tested
 - How close the approximation comes. It's within 1% of the lowest cost on 2,000 skewed keys, and within one comparison a lookup on generated weights.

@@ -184,6 +184,7 @@ pub fn DemandMap.remove(edit self, key: K) -> V? {
       and is_joined(old @index.traffic.weights, @index.traffic.weights, i)
       and @index.shape.nodes == without_key(old @index.shape.nodes, i)
       and @stats() == (old self).stats()
+      and @index.comparisons_since_review == old @index.comparisons_since_review
     :gap(_) => result is none and identical(self, old self)
   }
 
@@ -233,7 +234,7 @@ fn DemandMap.locate(self, key: K) -> Place {
 pub fn DemandMap.report(self) -> Report {
   claim result.current_cost == @index.cost() and result.total_weight == @total_weight()
   claim result.saving == result.current_cost - result.rebuilt_cost
-  claim (result.method == :exact) == (@entries.size <= @index.options.exact_limit)
+  claim (result.method == :exact) == (@size() <= @index.options.exact_limit)
 
   @index.report()
 }
@@ -244,6 +245,9 @@ pub fn DemandMap.rebuild(edit self) -> Report {
   claim result == (old self).report() and result.saving == old @index.cost() - @index.cost()
   claim identical(@entries, old @entries) and @index.traffic == old @index.traffic
   claim @index.is_freshly_built() and result.saving >= 0
+  claim @stats().last_build == result.method and @index.comparisons_since_review == 0
+  claim @stats().rebuilds == (old self).stats().rebuilds + 1
+  claim @stats().has_same_lookups((old self).stats())
 
   @index.rebuild()
 }
@@ -302,7 +306,7 @@ pub spec fn DemandMap.has_counted_once(self, before: DemandMap<K, V>, key: K) ->
   place = before.search(key).place
   is_counted(before.index, @index, place)
     and before.comparisons_for(key) == depth(before.index.shape.nodes, place.slot())
-    and @index.stats.comparisons == before.index.stats.comparisons + before.comparisons_for(key)
+    and @stats().comparisons == before.stats().comparisons + before.comparisons_for(key)
 }
 
 // Whether 1 was added to this key's weight, or to that of the gap that it falls in, and to no

@@ -34,7 +34,7 @@ pub type Index {
   pub readonly traffic: Traffic,
   pub readonly options: Options,
   pub readonly stats: Stats,
-  comparisons_since_review: Int = 0,
+  pub readonly comparisons_since_review: Int = 0,
 }
   claim @shape.key_count() == @traffic.key_count()
   claim every method { @options == old @options }
