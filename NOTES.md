@@ -3,7 +3,8 @@
 ## Open questions about the spec
 - **How should an insert share out its gap's weight?** The map doesn't keep the keys that missed, so it can't know which side they fell on. It gives half to each new gap, and none to the new key.
 - **Is the threshold a share of the cost or an amount?** The user can give either.
-- **May the map rebalance after inserts?** That would be an automatic rebuild, so it doesn't unless the saving exceeds the threshold. Until then, keys that are inserted in order form a chain.
+- **Should a chain bring its review forward?** Keys that are inserted in order form a chain, which waits for the usual review. Up to `exact_limit`, that's far off: 2,000 such inserts into an empty map get no review, though a rebuild would save 99%. Reviewing sooner would spend time on rebuilds to save comparisons, and README.md has the figures.
+- **May the map rebalance a chain that's below the threshold?** That would be an automatic rebuild, so it doesn't. Beside 100 keys that weigh 10^9 each, 20,000 new keys stay one chain. A limit on depth would need an exception to rule 6.
 
 ## Rules that must always hold
 1. I get back what I stored, in key order, whatever shape the tree has and however often it's rebuilt.

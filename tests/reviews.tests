@@ -104,3 +104,12 @@ test "a removal never starts a review, even when it shortens the interval to les
   expect map.stats().rebuilds == 0
   expect comparisons_until_rebuilt(edit map) == 1
 }
+
+// A chain of n keys has counted only about n²/2 comparisons, and the default interval is n².
+test "keys that are inserted in order stay a chain until a review, whatever the saving" {
+  (review_every, rebuilds) = each((none, 0), (some(Size(200 * 201 / 2)), 1))
+  var map = balanced(0, Options { review_every })
+  for key in 0..200 { _ = map.insert(key, 0) }
+  expect map.stats().rebuilds == rebuilds and map.report().rebuilt_cost == 1353
+  expect map.report().current_cost == if rebuilds == 0 { 20_100 } else { 1353 }
+}
