@@ -5,6 +5,8 @@
 - **Is the threshold a share of the cost or an amount?** The user can give either.
 - **Should a chain bring its review forward?** Keys that are inserted in order form a chain, which waits for the usual review. Up to `exact_limit`, that's far off: 2,000 such inserts into an empty map get no review, though a rebuild would save 99%. Reviewing sooner would spend time on rebuilds to save comparisons, and README.md has the figures.
 - **May the map rebalance a chain that's below the threshold?** That would be an automatic rebuild, so it doesn't. Beside 100 keys that weigh 10^9 each, 20,000 new keys stay one chain. A limit on depth would need an exception to rule 6.
+- **Should weights be scaled down once lookups take them over 2^62?** That would lose weight, so they aren't. Such a map still counts lookups, but takes no new key, and `of` refuses its `weights()`. Only a map that's given nearly 2^62 can get there.
+- **Should the map check a user's order?** It trusts it, since a check would spend costly comparisons and could only catch some mistakes. With a function that never says `:equal`, it stores a key twice and finds neither.
 
 ## Rules that must always hold
 1. I get back what I stored, in key order, whatever shape the tree has and however often it's rebuilt.
@@ -19,7 +21,6 @@
 - If a split gap's weight is odd, the lower gap gets the extra 1.
 - Inserting a key that's already there replaces its value, and keeps its stored key and its weight.
 - Inserting a new key fails, and changes nothing, if the total weight would then be over 2^62.
-- Lookups are still counted once they take the total weight over 2^62. `of` then refuses that map's `weights()`.
 - An insert or a removal isn't a hit or a miss. A new key's depth counts toward the next review, and a removal never starts one.
 - Each review starts the count toward the next one again, whether or not it rebuilds, and so does `rebuild()`.
 - The label in `stats()` says how the last build was made. Later lookups, inserts and removals don't change it.

@@ -28,23 +28,23 @@ demo/main.stet is a longer example.
 ## Weights and cost
 Each key has a weight, and so does each *gap*: before the first key, between two keys, and after the last. A hit adds 1 to its key, and a miss adds 1 to its gap. If you give no weights, keys start at 1 and gaps at 0.
 
-A tree's *cost* is the sum of each weight times the comparisons that it takes to reach that key or gap. A comparison has three answers, so a lookup makes one at each node.
+A tree's *cost* is the sum of each weight times the comparisons that it takes to reach that key or gap. A comparison has three answers, so a lookup makes one at each node. In the natural order, that's an `==` and then, if the keys differ, a `<`.
 
 ## Calls
 | Call | What it does |
 |-|-|
 | `DemandMap.of(entries, weights, options)` | Builds a map. It fails if the keys don't ascend, or if the weights are negative, of the wrong number, or over 2^62 in all. |
-| `DemandMap.ordered_by(compare, entries, …)` | The same, with a function of your own that returns `:less`, `:equal` or `:greater`. It has to be a total order. |
+| `DemandMap.ordered_by(compare, entries, …)` | The same, with a function of your own that returns `:less`, `:equal` or `:greater`. It has to be a total order, or the map can lose track of keys and store one twice, with no warning. |
 | `natural_order(a, b)` | The order that `of` uses. Neither takes floats, since a NaN has no place in it. For those, give `ordered_by` a function that returns `natural_order(a.ordered_bits(), b.ordered_bits())`. NaN then comes last, and -0.0 is a different key from 0.0. |
 | `get(key)`, `has(key)` | Look a key up, and count the hit or the miss. A value from `get` can be changed in place. |
 | `peek(key)`, `comparisons_for(key)` | Give a key's value, or what looking it up would cost, and count nothing. |
-| `insert(key, value, weight)` | Stores a value, and returns the one that it replaces. A new key starts with `weight`, or 1, and the gaps beside it each get half of the gap that it splits. |
+| `insert(key, value, weight)` | Stores a value, and returns the one that it replaces. A new key starts with `weight`, or 1, and the gaps beside it each get half of the gap that it splits. It fails if the total would then be over 2^62, and a negative `weight` panics. |
 | `remove(key)` | Removes a key, and returns its value. Its weight and both of its gaps become one gap. |
 | `size()`, `entries()`, `range(low, high)`, `rank(key)` | Read the map in order, and count nothing. |
 | `report()` | Gives the current cost, the cost after a rebuild and the saving, labeled `:exact` or `:approximate`. |
 | `rebuild()` | Rebuilds now, whatever the saving, and returns that report. |
 | `stats()` | Gives the hits, misses, comparisons and rebuilds so far, and the last build's label. |
-| `weights()`, `total_weight()` | Give the current weights, which you can pass to `of` to start another map. |
+| `weights()`, `total_weight()` | Give the current weights, which you can pass to `of` to start another map, unless lookups have taken their total over 2^62. |
 
 | Option | Default | Meaning |
 |-|-|-|
@@ -88,4 +88,4 @@ Load many entries with `of`. An insert doesn't rebalance the tree, so keys that 
 - Which error a refusal gives, and its message.
 - That a lookup compares your key only with those on its path, and that `insert`, `remove`, `range` and `rank` use binary search.
 
-The tests also compare the exact build with every tree on up to six keys, and the map with a plain list, for Ints in both directions, Texts with and without case, and pairs. A script runs a million keys, and prints its times but doesn't check them.
+The tests also compare the exact build with every tree on up to six keys, and the map with a plain list, for Ints in both directions, Texts with and without case, and pairs. One script checks that the natural order refuses floats. Another runs a million keys, and prints its times but doesn't check them.
