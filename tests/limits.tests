@@ -1,0 +1,142 @@
+// Drives a map through any calls, and after each one checks what every hit and miss would cost.
+import demandtree { DemandMap, Options, Threshold, Weights }
+import random
+
+const key_range = 40
+
+type KeyNumber = Int where 0 <= it < key_range
+type Stride = Int where -3 <= it <= 3
+
+// Keys that are drawn one by one seldom form a chain, so these come in runs. One that zigzags goes
+// to either side of its start in turn.
+data Run { start: KeyNumber, stride: Stride, count: KeyNumber, zigzags: Bool }
+
+type Step = insert(Run, u16) | remove(Run) | get(Run) | rebuild
+type Steps = List<Step> where it.size <= 12
+
+// The keys are odd, so the even numbers can probe every gap.
+fn Run.keys(self) -> List<Int> {
+  List.filled_by(@count, i => {
+    distance = if @zigzags and i % 2 == 1 { -i } else { i }
+    2 * (@start + @stride * distance).floor_mod(key_range) + 1
+  })
+}
+
+// A map, and what its user knows of it since the last build or rebuild.
+data Watched {
+  map: DemandMap<Int, Int>,
+  costs: List<Int>,  // The comparisons that each number takes now.
+  built_keys: List<Int>,
+  built_height: Int,
+  added: Int = 0,
+}
+
+fn costs_of(map: DemandMap<Int, Int>) -> List<Int> {
+  List.filled_by(2 * key_range + 1, key => Int(map.comparisons_for(key)))
+}
+
+fn just_built(map: DemandMap<Int, Int>) -> Watched {
+  costs = costs_of(map)
+  built_keys = map.entries().map(entry => entry.0)
+  Watched { map, costs, built_keys, built_height: costs.max() else 0 }
+}
+
+// Makes a call. Unless that rebuilds the map, `check` gets each number's cost before and after.
+fn Watched.call(
+  edit self,
+  change: fn(edit DemandMap<Int, Int>) fails demandtree.WeightError,
+  check: fn(Int, Int, Int),
+) {
+  rebuilds = @map.stats().rebuilds
+  change(edit @map)
+  if @map.stats().rebuilds > rebuilds {
+    self = just_built(@map)
+    return
+  }
+
+  var log = 0
+  while (1 << log) < @added + 1 { log += 1 }
+  before = replace(edit @costs, costs_of(@map))
+  for number, cost in @costs {
+    expect cost <= @built_height + 2 * log
+    check(number, before[number], cost)
+  }
+}
+
+fn Watched.insert(edit self, key: Int, weight: u16) {
+  is_new = @map.peek(key) is none
+  if is_new { @added += 1 }
+  built_keys = @built_keys
+  stats = @map.stats()
+  @call(
+    map => { _ = map.insert(key, 0, weight) },
+    (number, before, after) => {
+      expect after <= before + if is_new and not built_keys.has(number) { 1 } else { 0 }
+    },
+  )
+
+  expect @map.stats() == stats or @map.stats().rebuilds == stats.rebuilds + 1
+}
+
+// The removed key and the gaps beside it become one gap, which may be as deep as either was.
+fn Watched.remove(edit self, key: Int) {
+  @built_keys.retain(other => other != key)
+  keys = @map.entries().map(entry => entry.0)
+  @call(
+    map => { _ = map.remove(key) },
+    (number, before, after) => {
+      is_in_joined_gap =
+        not keys.any(other => other != key and min(key, number) <= other <= max(key, number))
+      expect after <= before or is_in_joined_gap
+    },
+  )
+}
+
+fn run(weights: [u16], steps: [Step], options: Options) {
+  keys = weights.first_items(key_range / 4).map(weight => Int(weight))
+  entries = List.filled_by(keys.size, i => (8 * i + 1, 0))
+  var watched = just_built(DemandMap.of(entries, Weights { keys }, options))
+  for step in steps {
+    match step {
+      :insert(keys_run, weight) => for key in keys_run.keys() { watched.insert(key, weight) }
+      :remove(keys_run) => for key in keys_run.keys() { watched.remove(key) }
+      :get(keys_run) => for key in keys_run.keys() {
+        watched.call(map => { _ = map.get(key) }, (_, before, after) => { expect after == before })
+      }
+      :rebuild => watched.call(map => { _ = map.rebuild() }, (_, _, _) => { expect false })
+    }
+  }
+}
+
+test "however keys come and go, every lookup stays within its limits" (
+  weights: [u16],
+  steps: Steps,
+  rebuild_above: Threshold,
+  review_every: u8?,
+  exact_limit: u8,
+) {
+  interval = review_every.map(count => Size(count))
+  run(weights, steps, Options { rebuild_above, review_every: interval, exact_limit })
+}
+
+test "every lookup stays within its limits over a long run" {
+  var rng = random.new(each(0..4))
+  steps = List.filled_by(100, _ => {
+    keys = Run {
+      start: rng.below(key_range),
+      stride: rng.below(7) - 3,
+      count: rng.below(key_range),
+      zigzags: rng.below(2) == 0,
+    }
+
+    match rng.below(30) {
+      0..=1 => Step.rebuild
+      2..=3 => :get(keys)
+      4..=15 => :remove(keys)
+      else => :insert(keys, u16(rng.below(3)))
+    }
+  })
+
+  options = each(Options { rebuild_above: :manual }, Options { review_every: 200, exact_limit: 0 })
+  run([900, 1, 30, 0, 0, 5], steps, options)
+}
