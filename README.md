@@ -61,7 +61,7 @@ A tree's *cost* is the sum of each weight times the comparisons that it takes to
 
 A report or a review takes about as long as a build, and a review runs inside the `get`, `has` or `insert` that makes it due. If that pause matters, choose `:manual`, and call `rebuild` when it suits you.
 
-Load many entries with `of`. An insert doesn't rebalance the tree, so keys that are inserted in order form a chain until the next rebuild, and by default that can be far off. In a map of the latest 1,000 ids, looking up the newest takes about 500 comparisons, where a binary search takes 10. If your keys arrive in order, lower `review_every`. At 1,000, that lookup takes about 21, though with keys as cheap as Ints the extra rebuilds make it all 30 times slower.
+Load many entries with `of`, since each insert shifts the entries after it. Keys may arrive in any order, though: those that are added between two keys of the last build are kept balanced there, with no rebuild. So with any weights and options, no hit or miss takes more than D + 2 × ⌈log₂(m + 1)⌉ comparisons. D is the most that any lookup took just after the last build or rebuild, and m counts the keys added since, including any that were removed again. After 2,000 inserts in order into an empty map, the dearest lookup takes 11.
 
 ## What's proved
 **Building.** `of` and `ordered_by` refuse just the inputs that the table lists. Otherwise the map has your entries, weights and options, and no later call changes its options or its order.

@@ -169,11 +169,22 @@ test "an approximation doesn't replace a better tree" {
   expect map.stats().rebuilds == 1 and map.stats().last_build == :approximate
 }
 
-test "a chain of keys with no weight is only balanced on request, since that saves nothing" {
-  var map = DemandMap.of(tens(0), options: Options { review_every: 1, exact_limit: each(0, 100) })
-  for key in 0..63 { _ = map.insert(key, "", weight: 0) }
-  expect map.comparisons_for(62) == 63
-  expect map.rebuild().saving == 0 and map.comparisons_for(62) == 6
+test "a rebuild that keeps the current tree still fixes its keys in place" {
+  weights = Weights { keys: List.filled_by(300, i => i * i % 101) }
+  var map = DemandMap.of(tens(300), weights, Options { exact_limit: 300, rebuild_above: :manual })
+  _ = map.insert(5, "new", weight: 0)
+  comparisons = map.comparisons_for(5)
+  expect map.rebuild().saving == 0
+  for key in reverse 0..5 { _ = map.insert(key, "newer") }
+  expect map.comparisons_for(5) == comparisons
+}
+
+test "a lopsided tree with no weight is only balanced on request, since that saves nothing" {
+  options = Options { review_every: 1, exact_limit: each(0, 100) }
+  var map = DemandMap.of(tens(1), Weights { keys: [0] }, options)
+  for key in 11..=72 { _ = map.insert(key, "", weight: 0) }
+  expect map.comparisons_for(10) == 1 and map.comparisons_for(72) == 7
+  expect map.rebuild().saving == 0 and map.comparisons_for(10) == 6 and map.comparisons_for(72) == 6
 }
 
 // With three keys, n lookups of the last make the cost 5 + 2n. A rebuild would save n - 1.

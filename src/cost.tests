@@ -17,3 +17,10 @@ test "the cost is what searching really costs" (nodes: [(u8, u32, u32)], last_ga
   traffic = traffic_of(weights)
   expect cost_of(shape, traffic) == measured_cost(shape, traffic)
 }
+
+test "a tree can be as deep as it's large" {
+  var chain = Shape.empty()
+  for _ in 0..30_000 { chain = Shape.join(chain, Shape.empty()) }
+  weights = List.filled_by(60_001, slot => slot % 2)
+  expect cost_of(chain, traffic_of(weights)) == 30_000 * 30_001 / 2
+}

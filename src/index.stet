@@ -5,7 +5,7 @@ import ./approximate
 import ./cost { Cost, cost_of, weighted_depth }
 import ./exact { is_cheapest }
 import ./policy { Method, Options, calls_for_review, saves_enough }
-import ./shape { Search, Shape, depth, with_leaf, without_key }
+import ./shape { Balance, Search, Shape, depth, with_leaf, without_key }
 import ./traffic { Place, Traffic, Weight, is_joined, is_split }
 
 // What has happened since the map was made. Weights that the user supplied aren't included.
@@ -31,6 +31,7 @@ type Plan { shape: Shape, report: Report }
 
 pub type Index {
   pub readonly shape: Shape,
+  pub readonly balance: Balance,
   pub readonly traffic: Traffic,
   pub readonly options: Options,
   pub readonly stats: Stats,
@@ -44,7 +45,8 @@ pub fn Index.new(take traffic: Traffic, options: Options) -> Index {
   claim result.is_freshly_built() and result.is_unused()
 
   method = options.method_for(traffic.key_count())
-  Index { shape: build(traffic, method), traffic, options, stats: Stats { last_build: method } }
+  shape = build(traffic, method)
+  Index { balance: Balance(shape), shape, traffic, options, stats: Stats { last_build: method } }
 }
 
 fn build(traffic: Traffic, method: Method) -> Shape {
@@ -82,9 +84,7 @@ pub fn Index.insert_key(edit self, gap: Size, weight: Weight) {
   claim @is_reviewed_after_insert(old self, gap)
 
   @traffic.insert_key(gap, weight)
-  depth = @shape.insert_key(gap)
-
-  // Keys that arrive in order form a chain. Counting their depth brings the next review forward.
+  depth = @balance.insert_key(edit @shape, gap)
   @review_if_due(depth)
 }
 
@@ -96,7 +96,7 @@ pub fn Index.remove_key(edit self, key: Size) {
   claim @comparisons_since_review == old @comparisons_since_review
 
   @traffic.remove_key(key)
-  @shape.remove_key(key)
+  @balance.remove_key(edit @shape, key)
 }
 
 pub fn Index.report(self) -> Report { @plan().report }
@@ -172,6 +172,7 @@ fn Index.plan(self) -> Plan {
 fn Index.adopt(edit self, take shape: Shape, method: Method) {
   require shape.key_count() == @shape.key_count()
 
+  @balance = Balance(shape)
   @shape = shape
   @stats.last_build = method
   @stats.rebuilds += 1

@@ -1,6 +1,6 @@
 // The shape of a binary search tree. It knows the keys only by their positions in sorted order.
 
-part proofs/shape
+part balance, proofs/shape
 
 import ./order { Order }
 import ./traffic { Place, Traffic }
@@ -62,23 +62,20 @@ pub fn Shape.search(self, order_at: fn(Size) -> Order) -> Search {
   Search { place: :gap(first), comparisons }
 }
 
-// Hangs a new key in a gap, and returns its depth. No other key moves.
-pub fn Shape.insert_key(edit self, gap: Size) -> Size {
+// Hangs a new key in a gap. No other key moves.
+fn Shape.add_leaf(edit self, gap: Size) {
   require gap <= @key_count()
   claim @nodes == with_leaf(old @nodes, gap) and @key_count() == (old self).key_count() + 1
-  claim result == depth(old @nodes, 2 * gap) + 1
 
   proof leaf_keeps_tree(@nodes, gap)
 
-  var at: Size = 0, size = @nodes.size, target = gap, levels: Size = 1
+  var at: Size = 0, size = @nodes.size, target = gap
   while size > 0 {
     invariant target <= size and at + size <= @nodes.size and is_tree(@nodes[at..at + size])
     invariant @nodes[..at] + with_leaf(@nodes[at..at + size], target) + @nodes[at + size..]
       == with_leaf(old @nodes, gap)
-    invariant levels + depth(@nodes[at..at + size], 2 * target) == depth(old @nodes, 2 * gap) + 1
 
     left_size = @nodes[at]
-    levels += 1
     if target <= left_size {
       @nodes[at] += 1
       at += 1
@@ -91,18 +88,18 @@ pub fn Shape.insert_key(edit self, gap: Size) -> Size {
   }
 
   @nodes.insert(at, 0)
-  levels
 }
 
 // Takes a key out. If it has two children, the key before it moves up, so no key gets deeper.
-pub fn Shape.remove_key(edit self, key: Size) {
+// Returns the key whose node is gone, which is one of those two.
+fn Shape.remove_key(edit self, key: Size) -> Size {
   require key < @key_count()
   claim @nodes == without_key(old @nodes, key) and @key_count() == (old self).key_count() - 1
   claim terminates
 
   proof removal_keeps_tree(@nodes, key)
 
-  var at: Size = 0, size = @nodes.size, target = key
+  var at: Size = 0, size = @nodes.size, target = key, unlinked = key
   loop {
     invariant target < size and at + size <= @nodes.size and is_tree(@nodes[at..at + size])
     invariant @nodes[..at] + without_key(@nodes[at..at + size], target) + @nodes[at + size..]
@@ -112,6 +109,7 @@ pub fn Shape.remove_key(edit self, key: Size) {
     left_size = @nodes[at]
     if target == left_size and (left_size == 0 or left_size == size - 1) { break }
     if target <= left_size {
+      if target == left_size { unlinked -= 1 }
       @nodes[at] -= 1
       at += 1
       size = left_size
@@ -124,6 +122,7 @@ pub fn Shape.remove_key(edit self, key: Size) {
   }
 
   _ = @nodes.remove(at)
+  unlinked
 }
 
 pub spec fn is_tree(nodes: [Int]) -> Bool {
@@ -148,7 +147,7 @@ pub spec fn depth(nodes: [Int], slot: Int) -> Int {
   1 + depth(nodes[1 + left_size..], slot - root - 1)
 }
 
-// What `insert_key` makes of a tree.
+// What `add_leaf` makes of a tree.
 pub spec fn with_leaf(nodes: [Int], gap: Int) -> [Int] {
   decreases nodes.size
   claim result.size == nodes.size + 1

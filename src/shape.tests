@@ -32,14 +32,14 @@ test "a new key hangs in its gap, and no other key moves" (picks: [u8], pick: u8
   var shape = shape_of(picks), expected = key_depths(shape)
   gap = Int(pick) % (picks.size + 1)
   expected.insert(gap, search_for(shape, 2 * gap).comparisons + 1)
-  expect shape.insert_key(gap) == expected[gap]
+  shape.add_leaf(gap)
   expect key_depths(shape) == expected
 }
 
 test "removing a key makes no other key deeper" (picks: [u8], root: u8, pick: u8) {
   var shape = shape_of([root].list() + picks), before = key_depths(shape)
   key = Int(pick) % shape.key_count()
-  shape.remove_key(key)
+  _ = shape.remove_key(key)
   _ = before.remove(key)
   expect shape.key_count() == before.size
   for i, levels in key_depths(shape) { expect levels <= before[i] }
@@ -48,7 +48,7 @@ test "removing a key makes no other key deeper" (picks: [u8], root: u8, pick: u8
 test "removing a new key puts the tree back as it was" (picks: [u8], pick: u8) {
   var shape = shape_of(picks)
   gap = Int(pick) % (picks.size + 1)
-  _ = shape.insert_key(gap)
-  shape.remove_key(gap)
+  shape.add_leaf(gap)
+  expect shape.remove_key(gap) == gap
   expect shape == shape_of(picks)
 }

@@ -64,14 +64,17 @@ fn serve_a_million_keys() {
 
 fn insert_in_order(count: Size, options: Options) {
   var map = DemandMap.of(even_keys(0), options: options)
-  timed(
-    "{count} inserts in order, then a rebuild, with the threshold {options.rebuild_above}",
-    () => {
-      for key in 0..count { _ = map.insert(key, key) }
-      _ = map.rebuild()
-    },
-  )
+  timed("{count} inserts in order, with the threshold {options.rebuild_above}", () => {
+    for key in 0..count { _ = map.insert(key, key) }
+  })
 
+  if options.rebuild_above == :manual {
+    for key in -1..=count {
+      check(map.comparisons_for(key) <= 2 * count.bit_width(), "inserts form no chain")
+    }
+  }
+
+  _ = map.rebuild()
   for key in 0..count {
     check(map.comparisons_for(key) <= 20, "a rebuild balances equal weights")
   }
@@ -81,5 +84,5 @@ fn main() {
   compare_methods(2000)
   serve_a_million_keys()
   insert_in_order(100_000, Options {})
-  insert_in_order(30_000, Options { rebuild_above: :manual })  // One chain, 30,000 deep.
+  insert_in_order(1_000_000, Options { rebuild_above: :manual })
 }

@@ -105,11 +105,25 @@ test "a removal never starts a review, even when it shortens the interval to les
   expect comparisons_until_rebuilt(edit map) == 1
 }
 
-// A chain of n keys has counted only about n²/2 comparisons, and the default interval is n².
-test "keys that are inserted in order stay a chain until a review, whatever the saving" {
-  (review_every, rebuilds) = each((none, 0), (some(Size(200 * 201 / 2)), 1))
-  var map = balanced(0, Options { review_every })
+// The third key would hang at depth 3 in each of these orders.
+test "a new key's depth counts as it is once the key is placed" {
+  (keys, depths) = each(([1, 2, 3], 1 + 2 + 2), ([3, 2, 1], 1 + 2 + 2), ([1, 3, 2], 1 + 2 + 1))
+  var map = balanced(0, Options { review_every: 100 })
+  for key in keys { _ = map.insert(key, 0) }
+  depth = bury_heavy_key(edit map)
+  expect comparisons_until_rebuilt(edit map) == 100 - depths - depth
+}
+
+// As a chain, these three would cost 6, and a rebuild would save 1.
+test "a review judges the tree with the new key in place" {
+  var map = balanced(0, Options { review_every: 1, rebuild_above: :comparisons(0) })
+  for key in 1..=3 { _ = map.insert(key, 0) }
+  expect map.stats().rebuilds == 0 and map.report().current_cost == 5
+}
+
+test "keys that are inserted in order need no review to be as cheap as a rebuild makes them" {
+  var map = balanced(0, Options { review_every: each(none, some(Size(200 * 201 / 2))) })
   for key in 0..200 { _ = map.insert(key, 0) }
-  expect map.stats().rebuilds == rebuilds and map.report().rebuilt_cost == 1353
-  expect map.report().current_cost == if rebuilds == 0 { 20_100 } else { 1353 }
+  expect map.stats().rebuilds == 0 and map.report().rebuilt_cost == 1353
+  expect map.report().current_cost == 1353
 }

@@ -1,0 +1,112 @@
+// Keeps new keys from forming a chain. The tree that was built stays as it is, and the keys that
+// are added in each of its gaps form an AVL tree there. A removal rebalances nothing, since that
+// would make other keys dearer. The height still grows only with the log of the number of inserts,
+// as Sen and Tarjan show in "Deletion without rebalancing in balanced binary trees".
+
+part of shape
+
+// An added node starts at level 1, and is always at a higher level than its children. That's the
+// height of its subtree, until removals leave that shorter.
+type Level = u8
+
+// This marks a node of the tree that was built. No rotation moves one.
+const built: Level = 0
+
+// The level of each key's node, in key order.
+pub type Balance { levels: List<Level> }
+
+// Starts afresh from a tree that has just been built.
+pub fn Balance.new(shape: Shape) -> Balance {
+  Balance { levels: List.filled(shape.key_count(), built) }
+}
+
+// Puts a new key in a gap of the tree, and returns its depth.
+pub fn Balance.insert_key(edit self, edit shape: Shape, gap: Size) -> Size {
+  require gap <= shape.key_count()
+
+  shape.add_leaf(gap)
+  @levels.insert(gap, 1)
+
+  // The built part of the tree can be too deep to recurse through.
+  var at: Size = 0, first: Size = 0, size = shape.key_count()
+  while @levels[first + shape.nodes[at]] == built {
+    left_size = shape.nodes[at]
+    if gap < first + left_size {
+      at += 1
+      size = left_size
+    } else {
+      at += left_size + 1
+      first += left_size + 1
+      size -= left_size + 1
+    }
+  }
+
+  rebalance(edit shape.nodes[at..at + size], edit @levels[first..first + size], gap - first)
+  shape.search(key => order.natural(gap, key)).comparisons
+}
+
+// Takes a key out of the tree. A key that moves up into its node takes that node's level.
+pub fn Balance.remove_key(edit self, edit shape: Shape, key: Size) {
+  require key < shape.key_count()
+
+  _ = @levels.remove(shape.remove_key(key))
+}
+
+// Mends the levels on the path to a new leaf, from the bottom up. Where a child has reached its
+// parent's level, the parent goes up a level if its other child is just below it. If not, the
+// subtree is rotated, which keeps its level, so that nothing above it has to change.
+fn rebalance(edit nodes: [Size], edit levels: [Level], leaf: Size) {
+  decreases nodes.size
+
+  root = nodes[0]
+  if leaf == root { return }
+
+  // allow(deep-input): each call is a level lower, and levels grow with the log of the inserts.
+  if leaf < root {
+    rebalance(edit nodes[1..1 + root], edit levels[..root], leaf)
+  } else {
+    rebalance(edit nodes[1 + root..], edit levels[root + 1..], leaf - root - 1)
+  }
+
+  left = top_level(nodes[1..1 + root], levels[..root])
+  right = top_level(nodes[1 + root..], levels[root + 1..])
+  if max(left, right) < levels[root] { return }
+  if min(left, right) + 1 == levels[root] {
+    levels[root] += 1
+  } else if leaf < root {
+    if leaf > nodes[1] { rotate_left(edit nodes[1..1 + root], edit levels[..root]) }
+    rotate_right(edit nodes, edit levels)
+  } else {
+    if leaf < root + 1 + nodes[1 + root] {
+      rotate_right(edit nodes[1 + root..], edit levels[root + 1..])
+    }
+
+    rotate_left(edit nodes, edit levels)
+  }
+}
+
+// The level of a subtree's root, or 0 if it's empty.
+fn top_level(nodes: [Size], levels: [Level]) -> Level {
+  root = nodes.first() else return 0
+  levels[root]
+}
+
+// The root's left child takes its place and its level, and the root goes down one.
+fn rotate_right(edit nodes: [Size], edit levels: [Level]) {
+  root = nodes[0]
+  child = nodes[1]
+  levels[child] = levels[root]
+  levels[root] -= 1
+  nodes[0] = root - child - 1
+  nodes[..child + 2].rotate_left(1)
+}
+
+// The same, for its right child.
+fn rotate_left(edit nodes: [Size], edit levels: [Level]) {
+  root = nodes[0]
+  child = root + 1 + nodes[1 + root]
+  levels[child] = levels[root]
+  levels[root] -= 1
+  nodes[1 + root] = child
+  nodes[..root + 2].rotate_right(1)
+}
