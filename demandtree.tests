@@ -32,6 +32,14 @@ test "a build is labeled approximate above the size limit" {
   expect DemandMap.of(tens(6), options: options).stats().last_build == :approximate
 }
 
+test "an approximate build serves a popular miss within 1% of the lowest cost" {
+  weights = Weights { gaps: List.filled_by(201, gap => if gap == 130 { 1000 } else { 0 }) }
+  map = DemandMap.of(tens(200), weights, Options { exact_limit: 0 })
+  expect map.stats().last_build == :approximate and map.comparisons_for(1305) == 2
+  expect DemandMap.of(tens(200), weights).report().current_cost == 3418
+  expect 100 * map.report().current_cost <= 101 * 3418
+}
+
 test "by default, the size limit is 2,000 keys" {
   expect DemandMap.of(tens(2000)).stats().last_build == :exact
   expect DemandMap.of(tens(2001)).stats().last_build == :approximate

@@ -32,6 +32,22 @@ test "a key that gets all the traffic is the root, and such a gap is next to it"
   expect comparisons == if is_inner_gap { 2 } else { 1 }
 }
 
+// 200 keys that weigh 1, and one slot that weighs 1,000.
+fn with_popular(popular: Int) -> Traffic {
+  traffic_of(List.filled_by(401, slot => if slot == popular { 1000 } else { slot % 2 }))
+}
+
+// Here the other keys have weight too, so a sample that passes over either side of a gap buries it.
+test "a popular miss is served as well as a popular key, wherever it is among lighter keys" {
+  slot = each(0..401)
+  traffic = with_popular(slot)
+  shape = cheap_tree(traffic)
+  is_inner_gap = slot % 2 == 0 and 0 < slot < 400
+  expect search_for(shape, slot).comparisons == if is_inner_gap { 2 } else { 1 }
+  expect 100 * measured_cost(shape, traffic)
+    <= 101 * measured_cost(exact.cheapest_tree(traffic), traffic)
+}
+
 test "keys with equal weights, or none, are balanced" {
   expect height(cheap_tree(traffic_of(List.filled(255, each(0, 1))))) == 7
 }
