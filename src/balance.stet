@@ -17,20 +17,43 @@ pub type Balance { levels: List<Level> }
 
 // Starts afresh from a tree that has just been built.
 pub fn Balance.new(shape: Shape) -> Balance {
+  claim result.fits(shape)
+
   Balance { levels: List.filled(shape.key_count(), built) }
 }
 
 // Puts a new key in a gap of the tree, and returns its depth.
 pub fn Balance.insert_key(edit self, edit shape: Shape, gap: Size) -> Size {
   require gap <= shape.key_count()
+  proved require @fits(shape)
+  claim @fits(shape) and shape.key_count() == (old shape).key_count() + 1
+  claim shape.nodes == (old self).placed(old shape, gap)
+  claim result == depth(shape.nodes, 2 * gap + 1)
+
+  spec before = tree_of(shape.nodes, @levels)
+  proof tree_gives_lists(shape.nodes, @levels)
+  proof leaf_is_stored(before, gap)
+  proof lists_give_tree(before.with_key(gap))
 
   shape.add_leaf(gap)
   @levels.insert(gap, 1)
+  spec var subtree = before.with_leaf(gap)
 
   // The built part of the tree can be too deep to recurse through.
   var at: Size = 0, first: Size = 0, size = shape.key_count()
   while @levels[first + shape.nodes[at]] == built {
+    invariant first <= gap < first + size
+      and at + size <= shape.nodes.size
+      and first + size <= @levels.size
+    invariant shape.nodes[at..at + size] == subtree.nodes()
+      and @levels[first..first + size] == subtree.levels()
+    invariant shape.nodes[..at] + subtree.settled(gap - first).nodes() + shape.nodes[at + size..]
+      == before.with_key(gap).nodes()
+    invariant @levels[..first] + subtree.settled(gap - first).levels() + @levels[first + size..]
+      == before.with_key(gap).levels()
+
     left_size = shape.nodes[at]
+    spec subtree = subtree.child(gap < first + left_size)
     if gap < first + left_size {
       at += 1
       size = left_size
@@ -41,6 +64,8 @@ pub fn Balance.insert_key(edit self, edit shape: Shape, gap: Size) -> Size {
     }
   }
 
+  proof lists_give_tree(subtree)
+  proof lists_give_tree(subtree.rebalanced(gap - first))
   rebalance(edit shape.nodes[at..at + size], edit @levels[first..first + size], gap - first)
   shape.search(key => order.natural(gap, key)).comparisons
 }
@@ -48,6 +73,9 @@ pub fn Balance.insert_key(edit self, edit shape: Shape, gap: Size) -> Size {
 // Takes a key out of the tree. A key that moves up into its node takes that node's level.
 pub fn Balance.remove_key(edit self, edit shape: Shape, key: Size) {
   require key < shape.key_count()
+  proved require @fits(shape)
+  claim @fits(shape) and shape.nodes == without_key(old shape.nodes, key)
+  claim shape.key_count() == (old shape).key_count() - 1
 
   _ = @levels.remove(shape.remove_key(key))
 }
@@ -56,7 +84,10 @@ pub fn Balance.remove_key(edit self, edit shape: Shape, key: Size) {
 // parent's level, the parent goes up a level if its other child is just below it. If not, the
 // subtree is rotated, which keeps its level, so that nothing above it has to change.
 fn rebalance(edit nodes: [Size], edit levels: [Level], leaf: Size) {
+  proved require is_stored(nodes, levels) and leaf < nodes.size
   decreases nodes.size
+  claim is_stored(nodes, levels)
+  claim tree_of(nodes, levels) == tree_of(old nodes, old levels).rebalanced(leaf)
 
   root = nodes[0]
   if leaf == root { return }
@@ -93,6 +124,10 @@ fn top_level(nodes: [Size], levels: [Level]) -> Level {
 
 // The root's left child takes its place and its level, and the root goes down one.
 fn rotate_right(edit nodes: [Size], edit levels: [Level]) {
+  proved require is_stored(nodes, levels) and nodes.size > 0 and nodes[0] > 0
+  claim is_stored(nodes, levels)
+  claim tree_of(nodes, levels) == tree_of(old nodes, old levels).rotated_right()
+
   root = nodes[0]
   child = nodes[1]
   levels[child] = levels[root]
@@ -103,10 +138,22 @@ fn rotate_right(edit nodes: [Size], edit levels: [Level]) {
 
 // The same, for its right child.
 fn rotate_left(edit nodes: [Size], edit levels: [Level]) {
+  proved require is_stored(nodes, levels) and nodes.size > 0 and nodes[0] < nodes.size - 1
+  claim is_stored(nodes, levels)
+  claim tree_of(nodes, levels) == tree_of(old nodes, old levels).rotated_left()
+
   root = nodes[0]
   child = root + 1 + nodes[1 + root]
   levels[child] = levels[root]
   levels[root] -= 1
   nodes[1 + root] = child
   nodes[..root + 2].rotate_right(1)
+}
+
+// Whether these are the levels of that tree.
+pub spec fn Balance.fits(self, shape: Shape) -> Bool { @levels.size == shape.nodes.size }
+
+// The tree's nodes once a new key has been placed in this gap.
+pub spec fn Balance.placed(self, shape: Shape, gap: Int) -> [Int] {
+  tree_of(shape.nodes, @levels).with_key(gap).nodes()
 }

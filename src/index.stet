@@ -5,7 +5,7 @@ import ./approximate
 import ./cost { Cost, cost_of, weighted_depth }
 import ./exact { is_cheapest }
 import ./policy { Method, Options, calls_for_review, saves_enough }
-import ./shape { Balance, Search, Shape, depth, with_leaf, without_key }
+import ./shape { Balance, Search, Shape, depth, without_key }
 import ./traffic { Place, Traffic, Weight, is_joined, is_split }
 
 // What has happened since the map was made. Weights that the user supplied aren't included.
@@ -37,7 +37,7 @@ pub type Index {
   pub readonly stats: Stats,
   pub readonly comparisons_since_review: Int = 0,
 }
-  claim @shape.key_count() == @traffic.key_count()
+  claim @shape.key_count() == @traffic.key_count() and @balance.fits(@shape)
   claim every method { @options == old @options }
 
 pub fn Index.new(take traffic: Traffic, options: Options) -> Index {
@@ -213,11 +213,12 @@ pub spec fn Index.is_reviewed_on_time(self, before: Index, nodes: [Int], compari
   }
 }
 
-// Both of those rules, for a new key in this gap. Its depth counts toward the next review.
+// Both of those rules, for a new key in this gap. They apply once it's placed, and its depth
+// there counts toward the next review.
 pub spec fn Index.is_reviewed_after_insert(self, before: Index, gap: Int) -> Bool {
-  nodes = with_leaf(before.shape.nodes, gap)
+  nodes = before.balance.placed(before.shape, gap)
   @is_kept_or_justified(before, nodes)
-    and @is_reviewed_on_time(before, nodes, depth(before.shape.nodes, 2 * gap) + 1)
+    and @is_reviewed_on_time(before, nodes, depth(nodes, 2 * gap + 1))
 }
 
 // Whether nothing has been counted yet.

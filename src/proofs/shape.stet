@@ -29,3 +29,17 @@ proof fn removal_keeps_tree(nodes: [Int], key: Int) {
     removal_keeps_tree(left, min(key, left_size - 1))
   }
 }
+
+proof fn leaf_is_stored(tree: Tree, gap: Int) {
+  require 0 <= gap <= tree.size()
+  claim tree.with_leaf(gap).nodes() == with_leaf(tree.nodes(), gap)
+  claim tree.with_leaf(gap).levels() == tree.levels()[..gap] + [1] + tree.levels()[gap..]
+
+  if tree is :node(left, _, right) {
+    if gap <= left.size() {
+      leaf_is_stored(left, gap)
+    } else {
+      leaf_is_stored(right, gap - left.size() - 1)
+    }
+  }
+}
