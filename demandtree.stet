@@ -7,7 +7,7 @@ import ./src/exact { is_cheapest }
 import ./src/index { Index, is_counted }
 import ./src/order
 import ./src/policy
-import ./src/shape { Search, Shape, depth, without_key }
+import ./src/shape { Search, Shape, depth, every_depth_is_within_limit, without_key }
 import ./src/traffic { Place, is_joined, is_split }
 import ./src/weights { are_valid, from_traffic, is_as_given, max_total_weight, to_traffic }
 
@@ -119,12 +119,18 @@ pub fn DemandMap.peek(self, key: K) -> read V? {
 }
 
 // The number of comparisons that looking this key up would take now. It isn't counted.
-pub fn DemandMap.comparisons_for(self, key: K) -> Size { @search(key).comparisons }
+pub fn DemandMap.comparisons_for(self, key: K) -> Size {
+  claim result <= @index.balance.history.limit()
+
+  proof every_depth_is_within_limit(@index.balance, @index.shape)
+  @search(key).comparisons
+}
 
 fn DemandMap.look_up(edit self, key: K) -> Search {
   claim result == (old self).search(key) and is_counted(old @index, @index, result.place)
   claim identical(@entries, old @entries)
     and @index.is_kept_or_justified(old @index, old @index.shape.nodes)
+  claim @index.is_rebuilt_since(old @index) or @index.balance == old @index.balance
 
   search = @search(key)
   @index.record(search)
@@ -160,6 +166,8 @@ pub fn DemandMap.insert(edit self, take key: K, take value: V, weight: Weight = 
         and identical(@entries, old @entries[..i] + [(old key, old value)] + old @entries[i..])
         and is_split(old @index.traffic.weights, @index.traffic.weights, i, weight)
         and @index.is_reviewed_after_insert(old @index, i)
+        and (@index.is_rebuilt_since(old @index)
+          or @index.balance.is_after_insert(old @index.balance))
     }
   }
 
@@ -185,6 +193,7 @@ pub fn DemandMap.remove(edit self, key: K) -> V? {
       and @index.shape.nodes == without_key(old @index.shape.nodes, i)
       and @stats() == (old self).stats()
       and @index.comparisons_since_review == old @index.comparisons_since_review
+      and @index.balance.history == old @index.balance.history
     :gap(_) => result is none and identical(self, old self)
   }
 
@@ -338,6 +347,7 @@ pub spec fn DemandMap.has_followed_policy(self, before: DemandMap<K, V>, key: K)
   nodes = before.index.shape.nodes
   @index.is_kept_or_justified(before.index, nodes)
     and @index.is_reviewed_on_time(before.index, nodes, before.comparisons_for(key))
+    and (@index.is_rebuilt_since(before.index) or @index.balance == before.index.balance)
 }
 
 spec fn is_total_order<K: Owned>(compare: fn(K, K) -> Order) -> Bool {

@@ -144,6 +144,7 @@ fn float_order(a: F64, b: F64) -> Order { natural_order(a.ordered_bits(), b.orde
 fn reach_every_claim<K: Owned + Copy>(take map: DemandMap<K, Int>, key: K) {
   _ = map.has(key)
   _ = map.peek(key)
+  _ = map.comparisons_for(key)
   _ = map.range(key, key)
   _ = map.report()
   _ = map.rebuild()

@@ -12,14 +12,18 @@ type Level = u8
 // This marks a node of the tree that was built. No rotation moves one.
 const built: Level = 0
 
-// The level of each key's node, in key order.
-pub type Balance { levels: List<Level> }
+pub type Balance {
+  levels: List<Level>,  // Of each key's node, in key order.
+  pub readonly history: ProofOnly<History>,
+}
 
 // Starts afresh from a tree that has just been built.
 pub fn Balance.new(shape: Shape) -> Balance {
-  claim result.fits(shape)
+  claim result.fits(shape) and result.is_fresh(shape)
 
-  Balance { levels: List.filled(shape.key_count(), built) }
+  levels = List.filled(shape.key_count(), built)
+  proof limit.build_is_allowed(shape.nodes, levels)
+  Balance { levels, history: proof_only(History { built_height: height(shape.nodes), added: 0 }) }
 }
 
 // Puts a new key in a gap of the tree, and returns its depth.
@@ -29,14 +33,17 @@ pub fn Balance.insert_key(edit self, edit shape: Shape, gap: Size) -> Size {
   claim @fits(shape) and shape.key_count() == (old shape).key_count() + 1
   claim shape.nodes == (old self).placed(old shape, gap)
   claim result == depth(shape.nodes, 2 * gap + 1)
+  claim @is_after_insert(old self)
 
   spec before = tree_of(shape.nodes, @levels)
   proof tree_gives_lists(shape.nodes, @levels)
   proof leaf_is_stored(before, gap)
   proof lists_give_tree(before.with_key(gap))
+  proof limit.insert_is_allowed(@history, before, gap)
 
   shape.add_leaf(gap)
   @levels.insert(gap, 1)
+  @history = proof_only(History { ..@history, added: @history.added + 1 })
   spec var subtree = before.with_leaf(gap)
 
   // The built part of the tree can be too deep to recurse through.
@@ -75,7 +82,13 @@ pub fn Balance.remove_key(edit self, edit shape: Shape, key: Size) {
   require key < shape.key_count()
   proved require @fits(shape)
   claim @fits(shape) and shape.nodes == without_key(old shape.nodes, key)
-  claim shape.key_count() == (old shape).key_count() - 1
+  claim shape.key_count() == (old shape).key_count() - 1 and @history == old @history
+
+  spec before = tree_of(shape.nodes, @levels)
+  proof tree_gives_lists(shape.nodes, @levels)
+  proof removal_is_stored(before, key)
+  proof lists_give_tree(before.without_key(key))
+  proof limit.removal_is_allowed(@history, before, key)
 
   _ = @levels.remove(shape.remove_key(key))
 }
@@ -150,8 +163,29 @@ fn rotate_left(edit nodes: [Size], edit levels: [Level]) {
   nodes[..root + 2].rotate_right(1)
 }
 
-// Whether these are the levels of that tree.
-pub spec fn Balance.fits(self, shape: Shape) -> Bool { @levels.size == shape.nodes.size }
+// Whether these are the levels of that tree, and they keep it within the limit.
+pub spec fn Balance.fits(self, shape: Shape) -> Bool {
+  @levels.size == shape.nodes.size and @history.allows(tree_of(shape.nodes, @levels))
+}
+
+// Whether the limit starts from this tree, with no key added.
+pub spec fn Balance.is_fresh(self, shape: Shape) -> Bool {
+  @history == History { built_height: height(shape.nodes), added: 0 }
+}
+
+pub spec fn Balance.is_after_insert(self, before: Balance) -> Bool {
+  @history == History { ..before.history, added: before.history.added + 1 }
+}
+
+pub proof fn every_depth_is_within_limit(balance: Balance, shape: Shape) {
+  require balance.fits(shape)
+  claim every slot in 0..=2 * shape.nodes.size {
+    depth(shape.nodes, slot) <= balance.history.limit()
+  } by {
+    tree_gives_lists(shape.nodes, balance.levels)
+    limit.depth_is_within_limit(balance.history, tree_of(shape.nodes, balance.levels), slot)
+  }
+}
 
 // The tree's nodes once a new key has been placed in this gap.
 pub spec fn Balance.placed(self, shape: Shape, gap: Int) -> [Int] {

@@ -66,6 +66,7 @@ pub fn Index.record(edit self, search: Search) {
   claim @stats.comparisons == old @stats.comparisons + search.comparisons
   claim @is_kept_or_justified(old self, old @shape.nodes)
   claim @is_reviewed_on_time(old self, old @shape.nodes, search.comparisons)
+  claim @is_rebuilt_since(old self) or @balance == old @balance
 
   @traffic.add(search.place, 1)
   @stats.comparisons += search.comparisons
@@ -82,6 +83,7 @@ pub fn Index.insert_key(edit self, gap: Size, weight: Weight) {
   claim is_split(old @traffic.weights, @traffic.weights, gap, weight)
   claim @traffic.total == old @traffic.total + weight and @stats.has_same_lookups(old @stats)
   claim @is_reviewed_after_insert(old self, gap)
+  claim @is_rebuilt_since(old self) or @balance.is_after_insert(old @balance)
 
   @traffic.insert_key(gap, weight)
   depth = @balance.insert_key(edit @shape, gap)
@@ -94,6 +96,7 @@ pub fn Index.remove_key(edit self, key: Size) {
   claim @traffic.total == old @traffic.total
   claim @shape.nodes == without_key(old @shape.nodes, key) and @stats == old @stats
   claim @comparisons_since_review == old @comparisons_since_review
+  claim @balance.history == old @balance.history
 
   @traffic.remove_key(key)
   @balance.remove_key(edit @shape, key)
@@ -127,7 +130,7 @@ fn Index.review_if_due(edit self, comparisons: Size) {
       and @stats.last_build == @options.method_for(@shape.key_count())
       and (@stats.last_build == :approximate or is_cheapest(@shape, @traffic))
   } else {
-    @shape == old @shape and @stats == old @stats
+    @shape == old @shape and @balance == old @balance and @stats == old @stats
   }
 
   claim @traffic == old @traffic and @stats.has_same_lookups(old @stats)
@@ -182,9 +185,15 @@ fn Index.adopt(edit self, take shape: Shape, method: Method) {
 pub spec fn Index.cost(self) -> Int { weighted_depth(@shape.nodes, @traffic.weights) }
 
 // Whether the tree is labeled by its size, and is the cheapest there is if that label is :exact.
+// The limit on lookups starts again from it.
 pub spec fn Index.is_freshly_built(self) -> Bool {
   (@stats.last_build == :exact) == (@shape.nodes.size <= @options.exact_limit)
     and (@stats.last_build == :approximate or is_cheapest(@shape, @traffic))
+    and @balance.is_fresh(@shape)
+}
+
+pub spec fn Index.is_rebuilt_since(self, before: Index) -> Bool {
+  @stats.rebuilds != before.stats.rebuilds
 }
 
 // Whether the tree is still `nodes`, under its old label, or else one rebuild has made it cheaper

@@ -2,6 +2,7 @@
 
 part balance, proofs/shape
 
+import ./limit { History, height }
 import ./order { Order }
 import ./traffic { Place, Traffic }
 import ./tree { Tree, is_stored, lists_give_tree, mended, tree_gives_lists, tree_of }
@@ -96,6 +97,7 @@ fn Shape.add_leaf(edit self, gap: Size) {
 fn Shape.remove_key(edit self, key: Size) -> Size {
   require key < @key_count()
   claim @nodes == without_key(old @nodes, key) and @key_count() == (old self).key_count() - 1
+  claim result == unlinked_key(old @nodes, key)
   claim terminates
 
   proof removal_keeps_tree(@nodes, key)
@@ -105,6 +107,8 @@ fn Shape.remove_key(edit self, key: Size) -> Size {
     invariant target < size and at + size <= @nodes.size and is_tree(@nodes[at..at + size])
     invariant @nodes[..at] + without_key(@nodes[at..at + size], target) + @nodes[at + size..]
       == without_key(old @nodes, key)
+    invariant unlinked - target + unlinked_key(@nodes[at..at + size], target)
+      == unlinked_key(old @nodes, key)
     decreases size
 
     left_size = @nodes[at]
@@ -175,4 +179,18 @@ pub spec fn without_key(nodes: [Int], key: Int) -> [Int] {
   }
 
   [left_size] + left + without_key(right, key - left_size - 1)
+}
+
+// The key whose node `remove_key` takes out.
+spec fn unlinked_key(nodes: [Int], key: Int) -> Int {
+  decreases nodes.size
+
+  left_size = nodes.first() else return key
+  if not (0 <= left_size < nodes.size) { return key }
+  if key == left_size and (left_size == 0 or left_size == nodes.size - 1) { return key }
+  if key <= left_size {
+    return unlinked_key(nodes[1..1 + left_size], min(key, left_size - 1))
+  }
+
+  left_size + 1 + unlinked_key(nodes[1 + left_size..], key - left_size - 1)
 }

@@ -1,5 +1,5 @@
 // The tree that a Shape and its Balance store, as a value that proofs can take apart, and what an
-// insert makes of it. None of this runs.
+// insert or a removal makes of it. None of this runs.
 
 part proofs/tree
 
@@ -111,6 +111,20 @@ pub spec fn Tree.rotated_left(self) -> Tree {
 
   :node(left, level, :node(inner, _, outer)) = self else return self
   :node(:node(left, level - 1, inner), level, outer)
+}
+
+// What `Balance.remove_key` makes of a tree.
+pub spec fn Tree.without_key(self, key: Int) -> Tree {
+  claim if 0 <= key < @size() { result.size() == @size() - 1 }
+
+  :node(left, level, right) = self else return self
+  if key == left.size() and left is :empty { return right }
+  if key == left.size() and right is :empty { return left }
+  if key <= left.size() {
+    return :node(left.without_key(min(key, left.size() - 1)), level, right)
+  }
+
+  :node(left, level, right.without_key(key - left.size() - 1))
 }
 
 // Whether these two lists are a way to store a tree.

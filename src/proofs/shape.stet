@@ -43,3 +43,19 @@ proof fn leaf_is_stored(tree: Tree, gap: Int) {
     }
   }
 }
+
+proof fn removal_is_stored(tree: Tree, key: Int) {
+  require 0 <= key < tree.size()
+
+  spec unlinked = unlinked_key(tree.nodes(), key)
+  claim tree.without_key(key).nodes() == without_key(tree.nodes(), key)
+  claim 0 <= unlinked <= key and tree.without_key(key).levels() == tree.levels().without(unlinked)
+
+  if tree is :node(left, _, right) {
+    if key > left.size() {
+      removal_is_stored(right, key - left.size() - 1)
+    } else if left.size() > 0 {
+      removal_is_stored(left, min(key, left.size() - 1))
+    }
+  }
+}

@@ -1,0 +1,38 @@
+// The limit on a lookup's comparisons, and the facts about levels that keep a tree within it. None
+// of this runs.
+
+part proofs/limit
+
+import ./shape { depth, is_tree, without_key }
+import ./tree { Tree, lists_give_tree, mended, tree_gives_lists, tree_of }
+
+// The most comparisons that a lookup took just after the last build, and the keys added since.
+pub spec data History { built_height: Int, added: Int }
+
+pub spec fn History.limit(self) -> Int { @built_height + 2 * ceil_log2(@added + 1) }
+
+pub spec fn ceil_log2(n: Int) -> Int {
+  decreases n
+  claim result >= 0 and n <= 1 << result
+  claim result == 0 or 1 << (result - 1) < n
+
+  if n <= 1 { 0 } else { 1 + ceil_log2((n + 1) / 2) }
+}
+
+// The most comparisons that any search of this tree takes.
+pub spec fn height(nodes: [Int]) -> Int {
+  decreases nodes.size
+
+  left_size = nodes.first() else return 0
+  if not (0 <= left_size < nodes.size) { return 0 }
+  1 + max(height(nodes[1..1 + left_size]), height(nodes[1 + left_size..]))
+}
+
+// Whether the built part of a tree is no taller than it was, and the inserts since have paid for
+// its levels. Each insert brings one credit, and it takes fibonacci(k) to lift a node to level k.
+pub spec fn History.allows(self, tree: Tree) -> Bool {
+  is_layered(tree)
+    and built_height(tree) <= @built_height
+    and credit(tree) <= @added
+    and fibonacci(highest_level(tree)) <= @added
+}
