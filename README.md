@@ -72,20 +72,25 @@ Load many entries with `of`, since each insert shifts the entries after it. Keys
 
 **Counting.** `get` and `has` add 1 to the key that you asked for, or to the gap that it falls in, and to no other. They search the tree once, and add one hit or one miss to `stats()`, with that search's comparisons. Inserting or removing a key shares out weights as the table says, and loses none.
 
+**The limit on a lookup.** No hit or miss takes more than D + 2 × ⌈log₂(m + 1)⌉ comparisons, after any calls, and with any weights and options.
+
+**Placing and removing keys.** Short of a rebuild, an insert adds at most one comparison to any hit or miss, adds none for a key that's been there since the last build or rebuild, and leaves `stats()` alone. A removal makes no other key in the map dearer to find.
+
 **Savings.** The costs in a report are those of the real trees. A rebuild saves just what was reported, and never raises the cost.
 
-**Automatic rebuilds.** `get`, `has` and `insert` rebuild only if the saving exceeds your threshold, and `remove` never does. A review falls due as `review_every` says, rebuilds whenever it finds such a saving, and starts the count again either way. `rebuild` restarts that count too, and removing a key or replacing a value by `insert` leaves it alone.
+**Automatic rebuilds.** `get`, `has` and `insert` rebuild only if the saving exceeds your threshold, and `remove` never does. A review falls due as `review_every` says, rebuilds whenever it finds such a saving, and starts the count again either way. A new key's depth counts toward it once the key is placed, and the review judges that tree. `rebuild` restarts that count too, and removing a key or replacing a value by `insert` leaves it alone.
 
 ### Where the proofs stop
 - They're about calls that return. Indexes and overflow that aren't proved safe are checked at run time.
 - The tree and its weights never see a key, so their proofs hold for every map. The map around them is proved for Int keys, for Text keys in their natural order or ignoring case, and for ids that are compared by any table of answers, all with Int values (proved.stet). Such a table can mimic any order of any type, but that last step is an argument, and not a proof.
-- What's said of order, and of finding the right key or gap, needs a total order. That's proved of those Int and Text orders and of the one for F64s above, and nothing checks it of yours.
+- What's said of order, of finding the right key or gap, and of what an insert or a removal does to another key, needs a total order. That's proved of those Int and Text orders and of the one for F64s above, and nothing checks it of yours.
 
 ## What's only tested
-- How close the approximation comes. It's within 1% of the lowest cost on 2,000 skewed keys, and within one comparison a lookup on generated weights.
-- That keys with no weight end up balanced, which also keeps a build's recursion shallow.
+- How close the approximation comes. It's within 1% of the lowest cost on 2,000 skewed keys, and within one comparison a lookup on generated weights. With one popular key or gap anywhere among 200 light keys, it's within 1%, and reaches that place in the fewest comparisons.
+- That a build balances keys with no weight, which also keeps its recursion shallow.
+- That a removal makes no miss dearer, except in the gap that it leaves.
 - The defaults of 5%, of 2,000 keys and of a new key's weight.
 - Which error a refusal gives, and its message.
 - That a lookup compares your key only with those on its path, and that `insert`, `remove`, `range` and `rank` use binary search.
 
-The tests also compare the exact build with every tree on up to six keys, and the map with a plain list, for Ints in both directions, Texts with and without case, and pairs. One script checks that the natural order refuses floats. Another runs a million keys, and prints its times but doesn't check them.
+The tests also compare the exact build with every tree on up to six keys, and the map with a plain list, for Ints in both directions, Texts with and without case, and pairs. They check the cost of every hit and miss after each of many generated calls. One script checks that the natural order refuses floats. Another runs a million keys, and prints its times but doesn't check them.

@@ -166,8 +166,7 @@ pub fn DemandMap.insert(edit self, take key: K, take value: V, weight: Weight = 
         and identical(@entries, old @entries[..i] + [(old key, old value)] + old @entries[i..])
         and is_split(old @index.traffic.weights, @index.traffic.weights, i, weight)
         and @index.is_reviewed_after_insert(old @index, i)
-        and (@index.is_rebuilt_since(old @index)
-          or @index.balance.is_after_insert(old @index.balance))
+        and (@index.is_rebuilt_since(old @index) or @index.is_placed(old @index, i))
     }
   }
 
@@ -193,7 +192,7 @@ pub fn DemandMap.remove(edit self, key: K) -> V? {
       and @index.shape.nodes == without_key(old @index.shape.nodes, i)
       and @stats() == (old self).stats()
       and @index.comparisons_since_review == old @index.comparisons_since_review
-      and @index.balance.history == old @index.balance.history
+      and @index.is_unlinked(old @index, i)
     :gap(_) => result is none and identical(self, old self)
   }
 
@@ -290,6 +289,11 @@ pub spec fn DemandMap.has_natural_order<K: Owned + Ordered, V: Owned>(self) -> B
 }
 
 pub spec fn DemandMap.is_same_key(self, a: K, b: K) -> Bool { @compare(a, b) == :equal }
+
+// Whether a key is in the tree of the last build. Each one that's been there since then is.
+pub spec fn DemandMap.has_built_key(self, key: K) -> Bool {
+  @search(key).place is :key(position) and @index.balance.is_built(position)
+}
 
 pub spec fn DemandMap.has_same_settings(self, other: DemandMap<K, V>) -> Bool {
   identical(@compare, other.compare) and @index.options == other.index.options

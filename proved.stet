@@ -1,6 +1,6 @@
 // Laws about several calls, in a user's terms. This file is only here for its proofs.
 
-import ./demandtree { DemandMap, Order, natural_order }
+import ./demandtree { DemandMap, Order, Weight, natural_order }
 import ./src/shape { Shape }
 
 // A lookup is counted once. Neither that nor any rebuild that follows changes what the map holds.
@@ -61,6 +61,41 @@ pub fn remove_then_peek<K: Owned + Copy>(edit map: DemandMap<K, Int>, key: K, ot
   claim if is_ordered and not (old map).is_same_key(key, other) {
     map.peek(other) == (old map).peek(other)
   }
+
+  _ = map.remove(key)
+}
+
+// Short of a rebuild, an insert adds at most one comparison to any hit or miss, and none for a key
+// from the last build. It leaves the stats alone.
+pub fn insert_spares_others<K: Owned + Copy>(
+  edit map: DemandMap<K, Int>,
+  key: K,
+  weight: Weight,
+  other: K,
+) {
+  spec is_ordered = (old map).has_total_order()
+
+  claim map.stats() == (old map).stats() or map.stats().rebuilds == (old map).stats().rebuilds + 1
+  claim if is_ordered and map.stats() == (old map).stats() {
+    map.comparisons_for(other) <= (old map).comparisons_for(other) + 1
+  }
+
+  claim if is_ordered and map.stats() == (old map).stats() and (old map).has_built_key(other) {
+    map.has_built_key(other) and map.comparisons_for(other) == (old map).comparisons_for(other)
+  }
+
+  _ = map.insert(key, 0, weight)
+}
+
+// A removal makes no other key in the map dearer, and a key from the last build is still one.
+pub fn removal_spares_others<K: Owned + Copy>(edit map: DemandMap<K, Int>, key: K, other: K) {
+  spec is_other = (old map).has_total_order() and not (old map).is_same_key(key, other)
+
+  claim if is_other and (old map).peek(other) is not none {
+    map.comparisons_for(other) <= (old map).comparisons_for(other)
+  }
+
+  claim if is_other and (old map).has_built_key(other) { map.has_built_key(other) }
 
   _ = map.remove(key)
 }
@@ -154,4 +189,6 @@ fn reach_every_claim<K: Owned + Copy>(take map: DemandMap<K, Int>, key: K) {
   edit_then_peek(edit map, key, 0, key)
   insert_then_peek(edit map, key, 0, key)
   remove_then_peek(edit map, key, key)
+  insert_spares_others(edit map, key, 1, key)
+  removal_spares_others(edit map, key, key)
 }

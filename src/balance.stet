@@ -33,7 +33,8 @@ pub fn Balance.insert_key(edit self, edit shape: Shape, gap: Size) -> Size {
   claim @fits(shape) and shape.key_count() == (old shape).key_count() + 1
   claim shape.nodes == (old self).placed(old shape, gap)
   claim result == depth(shape.nodes, 2 * gap + 1)
-  claim @is_after_insert(old self)
+  claim @has_one_more_added(old self)
+    and @has_spared_others(shape.nodes, old self, old shape.nodes, gap)
 
   spec before = tree_of(shape.nodes, @levels)
   proof tree_gives_lists(shape.nodes, @levels)
@@ -74,6 +75,7 @@ pub fn Balance.insert_key(edit self, edit shape: Shape, gap: Size) -> Size {
   proof lists_give_tree(subtree)
   proof lists_give_tree(subtree.rebalanced(gap - first))
   rebalance(edit shape.nodes[at..at + size], edit @levels[first..first + size], gap - first)
+  proof insert_spares_others(old self, old shape.nodes, self, gap)
   shape.search(key => order.natural(gap, key)).comparisons
 }
 
@@ -83,6 +85,7 @@ pub fn Balance.remove_key(edit self, edit shape: Shape, key: Size) {
   proved require @fits(shape)
   claim @fits(shape) and shape.nodes == without_key(old shape.nodes, key)
   claim shape.key_count() == (old shape).key_count() - 1 and @history == old @history
+  claim @has_only_lifted(shape.nodes, old self, old shape.nodes, key)
 
   spec before = tree_of(shape.nodes, @levels)
   proof tree_gives_lists(shape.nodes, @levels)
@@ -91,6 +94,7 @@ pub fn Balance.remove_key(edit self, edit shape: Shape, key: Size) {
   proof limit.removal_is_allowed(@history, before, key)
 
   _ = @levels.remove(shape.remove_key(key))
+  proof removal_spares_others(old self, old shape.nodes, self, key)
 }
 
 // Mends the levels on the path to a new leaf, from the bottom up. Where a child has reached its
@@ -171,23 +175,56 @@ pub spec fn Balance.fits(self, shape: Shape) -> Bool {
 // Whether the limit starts from this tree, with no key added.
 pub spec fn Balance.is_fresh(self, shape: Shape) -> Bool {
   @history == History { built_height: height(shape.nodes), added: 0 }
+    and every key in 0..shape.nodes.size { @is_built(key) }
 }
 
-pub spec fn Balance.is_after_insert(self, before: Balance) -> Bool {
+// Whether a key's node is part of the tree that was built. Each key from that build is in one.
+pub spec fn Balance.is_built(self, key: Int) -> Bool {
+  0 <= key < @levels.size and @levels[key] == built
+}
+
+pub spec fn Balance.has_one_more_added(self, before: Balance) -> Bool {
   @history == History { ..before.history, added: before.history.added + 1 }
-}
-
-pub proof fn every_depth_is_within_limit(balance: Balance, shape: Shape) {
-  require balance.fits(shape)
-  claim every slot in 0..=2 * shape.nodes.size {
-    depth(shape.nodes, slot) <= balance.history.limit()
-  } by {
-    tree_gives_lists(shape.nodes, balance.levels)
-    limit.depth_is_within_limit(balance.history, tree_of(shape.nodes, balance.levels), slot)
-  }
 }
 
 // The tree's nodes once a new key has been placed in this gap.
 pub spec fn Balance.placed(self, shape: Shape, gap: Int) -> [Int] {
   tree_of(shape.nodes, @levels).with_key(gap).nodes()
+}
+
+// Whether a new key in this gap has added at most one comparison to any hit or miss, and has left
+// each built key as it was.
+pub spec fn Balance.has_spared_others(
+  self,
+  nodes: [Int],
+  before: Balance,
+  old_nodes: [Int],
+  gap: Int,
+) -> Bool {
+  are_all_near = every slot in 0..=2 * nodes.size {
+    depth(nodes, slot) <= depth(old_nodes, slot_before_insert(slot, gap)) + 1
+  }
+
+  are_all_near and every key in 0..old_nodes.size {
+    if before.is_built(key) {
+      @is_built(key_after_insert(key, gap))
+        and depth(nodes, 2 * key_after_insert(key, gap) + 1) == depth(old_nodes, 2 * key + 1)
+    }
+  }
+}
+
+// Whether a removal has made no other key deeper, and has left each built key built.
+pub spec fn Balance.has_only_lifted(
+  self,
+  nodes: [Int],
+  before: Balance,
+  old_nodes: [Int],
+  removed: Int,
+) -> Bool {
+  every key in 0..old_nodes.size {
+    if key != removed {
+      depth(nodes, 2 * key_after_removal(key, removed) + 1) <= depth(old_nodes, 2 * key + 1)
+        and (@is_built(key_after_removal(key, removed)) or not before.is_built(key))
+    }
+  }
 }

@@ -83,7 +83,7 @@ pub fn Index.insert_key(edit self, gap: Size, weight: Weight) {
   claim is_split(old @traffic.weights, @traffic.weights, gap, weight)
   claim @traffic.total == old @traffic.total + weight and @stats.has_same_lookups(old @stats)
   claim @is_reviewed_after_insert(old self, gap)
-  claim @is_rebuilt_since(old self) or @balance.is_after_insert(old @balance)
+  claim @is_rebuilt_since(old self) or @is_placed(old self, gap)
 
   @traffic.insert_key(gap, weight)
   depth = @balance.insert_key(edit @shape, gap)
@@ -96,7 +96,7 @@ pub fn Index.remove_key(edit self, key: Size) {
   claim @traffic.total == old @traffic.total
   claim @shape.nodes == without_key(old @shape.nodes, key) and @stats == old @stats
   claim @comparisons_since_review == old @comparisons_since_review
-  claim @balance.history == old @balance.history
+  claim @is_unlinked(old self, key)
 
   @traffic.remove_key(key)
   @balance.remove_key(edit @shape, key)
@@ -228,6 +228,18 @@ pub spec fn Index.is_reviewed_after_insert(self, before: Index, gap: Int) -> Boo
   nodes = before.balance.placed(before.shape, gap)
   @is_kept_or_justified(before, nodes)
     and @is_reviewed_on_time(before, nodes, depth(nodes, 2 * gap + 1))
+}
+
+// Whether a new key in this gap was counted toward the limit, and has cost the others little.
+pub spec fn Index.is_placed(self, before: Index, gap: Int) -> Bool {
+  @balance.has_one_more_added(before.balance)
+    and @balance.has_spared_others(@shape.nodes, before.balance, before.shape.nodes, gap)
+}
+
+// Whether removing this key has left the limit alone, and has made no other key dearer.
+pub spec fn Index.is_unlinked(self, before: Index, key: Int) -> Bool {
+  @balance.history == before.balance.history
+    and @balance.has_only_lifted(@shape.nodes, before.balance, before.shape.nodes, key)
 }
 
 // Whether nothing has been counted yet.

@@ -1,10 +1,10 @@
-// The limit on a lookup's comparisons, and the facts about levels that keep a tree within it. None
-// of this runs.
+// The limits on a lookup's comparisons and on what one change adds to them, and the facts about
+// levels that keep a tree within those. None of this runs.
 
-part proofs/limit
+part proofs/depths, proofs/limit
 
-import ./shape { depth, is_tree, without_key }
-import ./tree { Tree, lists_give_tree, mended, tree_gives_lists, tree_of }
+import ./shape { depth, is_tree }
+import ./tree { Tree, mended, tree_of }
 
 // The most comparisons that a lookup took just after the last build, and the keys added since.
 pub spec data History { built_height: Int, added: Int }
@@ -35,4 +35,17 @@ pub spec fn History.allows(self, tree: Tree) -> Bool {
     and built_height(tree) <= @built_height
     and credit(tree) <= @added
     and fibonacci(highest_level(tree)) <= @added
+}
+
+// Where a search ended before a key was put in this gap, if it now ends at this slot.
+pub spec fn slot_before_insert(slot: Int, gap: Int) -> Int {
+  if slot < 2 * gap { slot } else { max(slot - 2, 2 * gap) }
+}
+
+pub spec fn key_after_insert(key: Int, gap: Int) -> Int {
+  if key < gap { key } else { key + 1 }
+}
+
+pub spec fn key_after_removal(key: Int, removed: Int) -> Int {
+  if key < removed { key } else { key - 1 }
 }

@@ -2,10 +2,10 @@
 
 part balance, proofs/shape
 
-import ./limit { History, height }
+import ./limit { History, height, key_after_insert, key_after_removal, slot_before_insert }
 import ./order { Order }
 import ./traffic { Place, Traffic }
-import ./tree { Tree, is_stored, lists_give_tree, mended, tree_gives_lists, tree_of }
+import ./tree { Tree, is_stored, lists_give_tree, tree_gives_lists, tree_of }
 
 // The nodes are listed in preorder, each as the size of its left subtree. So every subtree is a
 // slice: its root, then its left subtree, then its right.

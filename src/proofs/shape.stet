@@ -1,4 +1,5 @@
-// Shows that inserting or removing a key leaves a tree.
+// Shows that inserting or removing a key leaves a tree, and carries what's proved of a Tree over to
+// the lists that store it.
 
 part of shape
 
@@ -56,6 +57,68 @@ proof fn removal_is_stored(tree: Tree, key: Int) {
       removal_is_stored(right, key - left.size() - 1)
     } else if left.size() > 0 {
       removal_is_stored(left, min(key, left.size() - 1))
+    }
+  }
+}
+
+pub proof fn every_depth_is_within_limit(balance: Balance, shape: Shape) {
+  require balance.fits(shape)
+  claim every slot in 0..=2 * shape.nodes.size {
+    depth(shape.nodes, slot) <= balance.history.limit()
+  } by {
+    tree_gives_lists(shape.nodes, balance.levels)
+    limit.depth_is_within_limit(balance.history, tree_of(shape.nodes, balance.levels), slot)
+  }
+}
+
+proof fn insert_spares_others(before: Balance, nodes: [Int], after: Balance, gap: Int) {
+  require is_tree(nodes) and before.levels.size == nodes.size and 0 <= gap <= nodes.size
+
+  spec tree = tree_of(nodes, before.levels)
+
+  require before.history.allows(tree) and after.levels == tree.with_key(gap).levels()
+
+  claim after.has_spared_others(tree.with_key(gap).nodes(), before, nodes, gap)
+
+  tree_gives_lists(nodes, before.levels)
+  placed = tree.with_key(gap).nodes()
+  prove every slot in 0..=2 * placed.size {
+    depth(placed, slot) <= depth(nodes, slot_before_insert(slot, gap)) + 1
+  } by {
+    limit.insert_adds_at_most_one(before.history, tree, gap, slot)
+  }
+
+  prove every key in 0..nodes.size {
+    if before.is_built(key) {
+      after.is_built(key_after_insert(key, gap))
+        and depth(placed, 2 * key_after_insert(key, gap) + 1) == depth(nodes, 2 * key + 1)
+    }
+  } by {
+    if before.is_built(key) {
+      limit.insert_leaves_built_key(before.history, tree, gap, key)
+    }
+  }
+}
+
+proof fn removal_spares_others(before: Balance, nodes: [Int], after: Balance, removed: Int) {
+  require is_tree(nodes) and before.levels.size == nodes.size and 0 <= removed < nodes.size
+
+  spec tree = tree_of(nodes, before.levels)
+
+  require before.history.allows(tree) and after.levels == tree.without_key(removed).levels()
+
+  claim after.has_only_lifted(tree.without_key(removed).nodes(), before, nodes, removed)
+
+  tree_gives_lists(nodes, before.levels)
+  prove every key in 0..nodes.size {
+    if key != removed {
+      depth(tree.without_key(removed).nodes(), 2 * key_after_removal(key, removed) + 1)
+          <= depth(nodes, 2 * key + 1)
+        and (after.is_built(key_after_removal(key, removed)) or not before.is_built(key))
+    }
+  } by {
+    if key != removed {
+      limit.removal_leaves_other_key(before.history, tree, removed, key)
     }
   }
 }
