@@ -27,7 +27,7 @@ pub proof fn insert_adds_at_most_one(history: History, tree: Tree, gap: Int, slo
     <= depth(tree.nodes(), slot_before_insert(slot, gap)) + 1
 
   depth_is_stored(tree, slot_before_insert(slot, gap))
-  depth_is_stored(tree.with_key(gap), slot)
+  depth_is_stored(tree.with_key(gap), slot)  // The lists match the tree afterward too.
   settling_adds_at_most_one(tree, gap, slot)
 }
 
@@ -63,6 +63,8 @@ proof fn rebalancing_adds_at_most_one(tree: Tree, gap: Int, slot: Int) {
   if tree is :node(left, level, right) {
     if gap <= left.size() {
       if slot <= 2 * left.size() + 2 { rebalancing_adds_at_most_one(left, gap, slot) }
+
+      // Any rotation here takes only the right side down.
       mending_lowers_one_side(left.with_leaf(gap).rebalanced(gap), level, right, gap, slot)
     } else {
       key = gap - left.size() - 1
@@ -93,7 +95,7 @@ pub proof fn insert_leaves_built_key(history: History, tree: Tree, gap: Int, key
   claim depth(tree.with_key(gap).nodes(), 2 * moved + 1) == depth(tree.nodes(), 2 * key + 1)
 
   depth_is_stored(tree, 2 * key + 1)
-  depth_is_stored(tree.with_key(gap), 2 * moved + 1)
+  depth_is_stored(tree.with_key(gap), 2 * moved + 1)  // The lists match the tree afterward too.
   settling_leaves_built_key(tree, gap, key)
 }
 
@@ -135,7 +137,7 @@ pub proof fn removal_leaves_other_key(history: History, tree: Tree, removed: Int
   claim if tree.levels()[key] == 0 { after.levels()[moved] == 0 }
 
   depth_is_stored(tree, 2 * key + 1)
-  depth_is_stored(after, 2 * moved + 1)
+  depth_is_stored(after, 2 * moved + 1)  // The lists match the tree afterward too.
   removal_only_lifts(tree, removed, key)
 }
 

@@ -58,10 +58,7 @@ proof fn fibonacci_doubles(n: Int) {
   decreases n
   claim n <= fibonacci(2 * ceil_log2(n) + 1)
 
-  if n > 1 {
-    fibonacci_doubles((n + 1) / 2)
-    fibonacci_rises(2 * ceil_log2(n) - 1, 2 * ceil_log2(n))
-  }
+  if n > 1 { fibonacci_doubles((n + 1) / 2) }
 }
 
 pub proof fn depth_is_within_limit(history: History, tree: Tree, slot: Int) {
