@@ -1,7 +1,7 @@
 # Notes
 
 ## Open questions about the spec
-- **May a removal make a miss beside the removed key dearer?** "No lookup of another key" is taken to mean the keys in the map, as it always has. The two gaps beside a removed key become one, and a miss there can cost what the dearer of them did.
+None.
 
 ## Rules that must always hold
 1. I get back what I stored, in key order, whatever shape the tree has and however often it's rebuilt.
@@ -12,16 +12,24 @@
 6. The map rebuilds itself only when the saving exceeds my threshold.
 7. However my keys arrive, no hit or miss takes more than D + 2 × ⌈log₂(m + 1)⌉ comparisons. D is the most that any lookup took just after the last build or rebuild, and m counts the keys added since, including any that were removed again.
 8. Short of a rebuild, an insert never makes a key from the last build dearer to find, and adds at most one comparison for any other. A removal makes no other key dearer.
+9. All weight is accounted for. The total weight plus the faded weight always equals the weights that the map started with, plus those of the keys added since, plus my hits and misses.
+10. A fade changes no entry, and no lookup's comparisons.
 
 ## Other rules
-- Weights never fade, so a long history outweighs a short change in traffic. To start afresh, build a new map from `entries()`.
-- Weights aren't scaled down when lookups take them past 2^62. Such a map still counts lookups, but takes no new key.
+- A fade takes each key's and each gap's weight w to ⌊w × percentage / 100⌋, exactly, whether it was supplied or counted. Reports, thresholds, rebuilds, `weights()` and the limit of 2^62 all go by the weights as they now are.
+- A fade isn't a rebuild, compares no keys and starts no review. It leaves alone the tree, its label, the limit on a lookup and the count toward the next review.
+- Only hits and misses count toward the next fade. Every fade starts that count again, including one by hand, and a review or a rebuild doesn't.
+- A `get` or `has` that finds that the count has already reached the interval fades once, first. So its own 1 isn't faded, it's the first of the next count, and a review that it makes due judges the faded weights. No other call fades by itself, even a removal that shortens the interval.
+- A `:manual` threshold doesn't stop fades.
+- `stats()` counts every fade, even one that drops nothing, and its faded weight stays exact past 2^63. Hits, misses, comparisons and rebuilds never fade.
+- Lookups that take the weights past 2^62 don't bring on a fade. Such a map still counts lookups, but takes no new key until a fade makes room.
 - A split gap's weight is halved, and the new key gets none of it. If it's odd, the lower gap gets the extra 1.
 - The threshold may be a share of the cost or an amount.
 - A user's order is trusted, and not checked.
 - Inserting a key that's already there replaces its value, and keeps its stored key and its weight.
 - Inserting a new key fails, and changes nothing, if the total weight would then be over 2^62.
 - An insert or a removal isn't a hit or a miss. A new key's depth, once it's placed, counts toward the next review, which judges the tree with the key in place. A removal never starts one.
+- A miss in the gap that a removal leaves may cost what the dearer of the two old gaps did.
 - Placing a new key isn't a rebuild, and doesn't change `stats()`.
 - A tree's shape never brings a review forward, and there's no automatic rebuild below the threshold.
 - Each review starts the count toward the next one again, whether or not it rebuilds, and so does `rebuild()`.
