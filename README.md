@@ -88,7 +88,7 @@ Load many entries with `of`, since each insert shifts the entries after it. Keys
 ## What's only tested
 - How close the approximation comes. It's within 1% of the lowest cost on 2,000 skewed keys, and within one comparison a lookup on generated weights. With one popular key or gap anywhere among 200 light keys, it's within 1%, and reaches that place in the fewest comparisons.
 - That a build balances keys with no weight, which also keeps its recursion shallow.
-- That a removal makes no miss dearer, except in the gap that it leaves.
+- That a removal makes no miss dearer, except in the gap that it leaves. There it costs at most what the dearer of the two old gaps did.
 - The defaults of 5%, of 2,000 keys and of a new key's weight.
 - Which error a refusal gives, and its message.
 - That a lookup compares your key only with those on its path, and that `insert`, `remove`, `range` and `rank` use binary search.

@@ -82,12 +82,13 @@ fn Watched.insert(edit self, key: Int, weight: u16) {
 fn Watched.remove(edit self, key: Int) {
   @built_keys.retain(other => other != key)
   keys = @map.entries().map(entry => entry.0)
+  dearer_gap = max(@costs[key - 1], @costs[key + 1])
   @call(
     map => { _ = map.remove(key) },
     (number, before, after) => {
       is_in_joined_gap =
         not keys.any(other => other != key and min(key, number) <= other <= max(key, number))
-      expect after <= before or is_in_joined_gap
+      expect after <= if is_in_joined_gap { dearer_gap } else { before }
     },
   )
 }
