@@ -14,7 +14,7 @@ import ./src/weights { are_valid, from_traffic, is_as_given, max_total_weight, t
 pub type Method = policy.Method
 pub type Options = policy.Options
 pub type Order = order.Order
-pub type Percent = policy.Percent
+pub type Percent = traffic.Percent
 pub type Report = index.Report
 pub type Stats = index.Stats
 pub type Threshold = policy.Threshold
@@ -260,6 +260,12 @@ pub fn DemandMap.rebuild(edit self) -> Report {
   @index.rebuild()
 }
 
+// Keeps `keep` percent of each key's and each gap's weight, rounded down, and returns the weight
+// that it dropped. If `keep` is left out, it's the map's `fade_keep`. The tree stays as it is.
+pub fn DemandMap.fade(edit self, keep: Percent? = none) -> Weight {
+  @index.fade(keep else @index.options.fade_keep)
+}
+
 pub fn DemandMap.total_weight(self) -> Weight {
   claim result == @index.traffic.weights.sum()
 
@@ -268,8 +274,8 @@ pub fn DemandMap.total_weight(self) -> Weight {
 
 pub fn DemandMap.stats(self) -> Stats { @index.stats }
 
-// The weights that were supplied, plus the lookups since. Pass them to `of` to start another map
-// with what this one has learned.
+// The weights that were supplied, plus the lookups since, less what has faded. Pass them to `of` to
+// start another map with what this one has learned.
 pub fn DemandMap.weights(self) -> Weights {
   claim result.keys is not none and result.gaps is not none and is_as_given(@index.traffic, result)
 

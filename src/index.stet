@@ -6,15 +6,17 @@ import ./cost { Cost, cost_of, weighted_depth }
 import ./exact { is_cheapest }
 import ./policy { Method, Options, calls_for_review, saves_enough }
 import ./shape { Balance, Search, Shape, depth, without_key }
-import ./traffic { Place, Traffic, Weight, is_joined, is_split }
+import ./traffic { Percent, Place, Traffic, Weight, is_joined, is_split }
 
-// What has happened since the map was made. Weights that the user supplied aren't included.
+// What has happened since the map was made. Weights that the user supplied aren't lookups.
 pub data Stats {
   hits: Int = 0,
   misses: Int = 0,
   comparisons: Int = 0,  // Those that the hits and misses made.
   rebuilds: Int = 0,
   last_build: Method,
+  fades: Int = 0,
+  faded_weight: i128 = 0,  // What the fades have dropped in all, which may not fit in an Int.
 }
 
 // What a rebuild would save. A cost is the sum of each key's and each gap's weight, times the
@@ -100,6 +102,13 @@ pub fn Index.remove_key(edit self, key: Size) {
 
   @traffic.remove_key(key)
   @balance.remove_key(edit @shape, key)
+}
+
+pub fn Index.fade(edit self, keep: Percent) -> Weight {
+  dropped = @traffic.fade(keep)
+  @stats.fades += 1
+  @stats.faded_weight += dropped
+  dropped
 }
 
 pub fn Index.report(self) -> Report { @plan().report }

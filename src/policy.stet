@@ -1,12 +1,10 @@
 // The user's choices, and the rules that follow from them.
 
 import ./cost { Cost }
-import ./traffic { Weight }
+import ./traffic { Percent, Weight }
 
 // How a tree is chosen. Only an exact tree is sure to be the cheapest.
 pub type Method = exact | approximate
-
-pub type Percent = Int where 0 <= it <= 100
 
 // The map rebuilds itself only if that saves more than this.
 pub type Threshold =
@@ -23,6 +21,9 @@ pub data Options {
 
   // The most keys that get an exact build. That takes 8n² bytes for n keys, so 32 MB by default.
   exact_limit: Size = 2000,
+
+  // The share of each weight that a fade keeps, unless the call to `fade` gives another.
+  fade_keep: Percent = 50,
 }
 
 pub fn Options.method_for(self, key_count: Size) -> Method {

@@ -3,6 +3,8 @@
 // A number of lookups, whether they were counted or estimated.
 pub type Weight = Int where it >= 0
 
+pub type Percent = Int where 0 <= it <= 100
+
 // Where a lookup ends. Gap i is just before key i, and one more gap follows the last key.
 pub type Place = key(Size) | gap(Size)
 
@@ -69,6 +71,14 @@ pub fn Traffic.remove_key(edit self, key: Size) {
   gap_after = @weights.remove(slot + 2)
   key_weight = @weights.remove(slot + 1)
   @weights[slot] += key_weight + gap_after
+}
+
+// Keeps this share of each weight, rounded down, and returns the weight that's dropped.
+pub fn Traffic.fade(edit self, keep: Percent) -> Weight {
+  weights = @weights.map(weight => Weight(weight.mul_div(keep, 100, :floor) else never))
+  old_total = @total
+  self = Traffic { weights, total: weights.sum() }
+  old_total - @total
 }
 
 // Item i is the weight of all the slots before slot i.

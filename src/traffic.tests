@@ -24,3 +24,11 @@ test "a removed key's weight goes to the gap that it leaves" {
   traffic.remove_key(0)
   expect traffic.weights == [36] and traffic.total == 36
 }
+
+test "a fade rounds each weight down exactly, however large it is" (small: u16, keep: Percent) {
+  weight = each(Int(small), (1 << 62) - Int(small), Int.max_value() - Int(small))
+  var traffic = Traffic.new([Weight(weight)], [0, 0])
+  kept = Int(i128(weight) * keep / 100)
+  expect traffic.fade(keep) == weight - kept
+  expect traffic.weights == [0, kept, 0] and traffic.total == kept
+}

@@ -1,5 +1,5 @@
 // Drives a map through any calls, and after each one checks what every hit and miss would cost.
-import demandtree { DemandMap, Options, Threshold, Weights }
+import demandtree { DemandMap, Options, Percent, Threshold, Weights }
 import random
 
 const key_range = 40
@@ -11,7 +11,7 @@ type Stride = Int where -3 <= it <= 3
 // to either side of its start in turn.
 data Run { start: KeyNumber, stride: Stride, count: KeyNumber, zigzags: Bool }
 
-type Step = insert(Run, u16) | remove(Run) | get(Run) | rebuild
+type Step = insert(Run, u16) | remove(Run) | get(Run) | rebuild | fade(Percent)
 type Steps = List<Step> where it.size <= 12
 
 // The keys are odd, so the even numbers can probe every gap.
@@ -105,6 +105,10 @@ fn run(weights: [u16], steps: [Step], options: Options) {
         watched.call(map => { _ = map.get(key) }, (_, before, after) => { expect after == before })
       }
       :rebuild => watched.call(map => { _ = map.rebuild() }, (_, _, _) => { expect false })
+      :fade(keep) => watched.call(
+        map => { _ = map.fade(keep) },
+        (_, before, after) => { expect after == before },
+      )
     }
   }
 }

@@ -1,5 +1,5 @@
 // Compares the package, as a user sees it, with a plain list that's searched from the start.
-import demandtree { DemandMap, Options, Order, Threshold, Weights, natural_order }
+import demandtree { DemandMap, Options, Order, Percent, Threshold, Weights, natural_order }
 import random
 
 type KeyNumber = Int where 0 <= it < 60
@@ -11,11 +11,20 @@ type Step =
   | remove(KeyNumber)
   | range(KeyNumber, KeyNumber)
   | rebuild
+  | fade(Percent?)
 
 // The model knows a key by a number that sorts as it does, so it never calls the map's comparison.
 // Those numbers are even, so the odd ones beside them can probe every gap.
 data Row { key: Int, spelling: Int, value: Int, weight: Int, gap_after: Int }
-data Model { first_gap: Int = 0, rows: List<Row> = [], hits: Int = 0, misses: Int = 0 }
+
+data Model {
+  first_gap: Int = 0,
+  rows: List<Row> = [],
+  hits: Int = 0,
+  misses: Int = 0,
+  fades: Int = 0,
+  faded_weight: Int = 0,
+}
 
 fn Model.gap(self, position: Int) -> edit Int {
   if position == 0 { @first_gap } else { @rows[position - 1].gap_after }
@@ -26,6 +35,22 @@ fn Model.weights(self) -> Weights {
     keys: @rows.map(row => row.weight),
     gaps: List.filled_by(@rows.size + 1, position => @gap(position)),
   }
+}
+
+// Returns the weight that's dropped.
+fn Model.fade(edit self, keep: Int) -> Int {
+  var dropped = 0
+  for position in 0..=@rows.size { dropped += fade_weight(edit @gap(position), keep) }
+  for edit row in @rows { dropped += fade_weight(edit row.weight, keep) }
+  @fades += 1
+  @faded_weight += dropped
+  dropped
+}
+
+fn fade_weight(edit weight: Int, keep: Int) -> Int {
+  before = weight
+  weight = weight * keep / 100
+  before - weight
 }
 
 // A map, and a way to make its keys from the model's numbers. Some orders have several spellings
@@ -146,6 +171,7 @@ fn run<K: Owned + Copy + Equal>(take subject: Subject<K>, steps: [Step], options
         expect report.saving == old_cost - subject.cost_for(model) and report.saving >= 0
         expect (report.method == :exact) == (model.rows.size <= options.exact_limit)
       }
+      :fade(keep) => expect subject.map.fade(keep) == model.fade(keep else options.fade_keep)
     }
 
     map = subject.map
@@ -153,6 +179,7 @@ fn run<K: Owned + Copy + Equal>(take subject: Subject<K>, steps: [Step], options
     expect model.rows.all(row => map.peek(subject.key(row.key)) == row.value)
     expect map.weights() == model.weights()
     expect map.stats().hits == model.hits and map.stats().misses == model.misses
+    expect map.stats().fades == model.fades and map.stats().faded_weight == model.faded_weight
   }
 }
 
@@ -212,12 +239,13 @@ fn long_run(seed: Int) -> List<Step> {
   var rng = random.new(seed)
   List.filled_by(660, _ => {
     key = KeyNumber(rng.below(60))
-    match rng.below(22) {
+    match rng.below(23) {
       0 => Step.rebuild
       1..=2 => :remove(key)
       3..=9 => :insert(key, u8(rng.below(4)))
       10 => :range(key, KeyNumber(rng.below(60)))
       11 => :has(key)
+      12 => :fade(Percent(50 + rng.below(51)))
       else => :get(KeyNumber(key * key / 60))
     }
   })

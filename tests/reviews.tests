@@ -89,6 +89,13 @@ test "reading the map, replacing a value and removing a key leave the count alon
   expect comparisons_until_rebuilt(edit map) == 100 - depth
 }
 
+test "a fade starts no review, and leaves the count alone" {
+  var map = balanced(7, Options { review_every: 100 })
+  depth = bury_heavy_key(edit map)
+  expect map.fade() > 0 and map.stats().rebuilds == 0
+  expect comparisons_until_rebuilt(edit map) == 100 - depth
+}
+
 test "an insert runs the review that its depth makes due" {
   (review_every, rebuilds) = each((4, 1), (5, 0))
   var map = balanced(7, Options { review_every })
