@@ -11,6 +11,8 @@ import ./src/shape { Search, Shape, depth, every_depth_is_within_limit, without_
 import ./src/traffic { Place, is_joined, is_split }
 import ./src/weights { are_valid, from_traffic, is_as_given, max_total_weight, to_traffic }
 
+pub type FadeInterval = policy.FadeInterval
+pub type LookupCount = policy.LookupCount
 pub type Method = policy.Method
 pub type Options = policy.Options
 pub type Order = order.Order

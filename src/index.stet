@@ -38,6 +38,7 @@ pub type Index {
   pub readonly options: Options,
   pub readonly stats: Stats,
   pub readonly comparisons_since_review: Int = 0,
+  pub readonly lookups_since_fade: Int = 0,
 }
   claim @shape.key_count() == @traffic.key_count() and @balance.fits(@shape)
   claim every method { @options == old @options }
@@ -61,7 +62,8 @@ fn build(traffic: Traffic, method: Method) -> Shape {
   }
 }
 
-// Counts a lookup.
+// Counts a lookup. A fade that's due comes first, so it spares this lookup's weight, and any review
+// judges the faded weights.
 pub fn Index.record(edit self, search: Search) {
   require search.place.slot() < @traffic.weights.size
   claim is_counted(old self, self, search.place)
@@ -70,6 +72,11 @@ pub fn Index.record(edit self, search: Search) {
   claim @is_reviewed_on_time(old self, old @shape.nodes, search.comparisons)
   claim @is_rebuilt_since(old self) or @balance == old @balance
 
+  if @options.fade_every.is_reached(@shape.key_count(), @lookups_since_fade) {
+    _ = @fade(@options.fade_keep)
+  }
+
+  @lookups_since_fade += 1
   @traffic.add(search.place, 1)
   @stats.comparisons += search.comparisons
   match search.place {
@@ -108,6 +115,7 @@ pub fn Index.fade(edit self, keep: Percent) -> Weight {
   dropped = @traffic.fade(keep)
   @stats.fades += 1
   @stats.faded_weight += dropped
+  @lookups_since_fade = 0
   dropped
 }
 

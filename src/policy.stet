@@ -12,6 +12,14 @@ pub type Threshold =
   | comparisons(Weight)  // Over all of the weights, as in a report's `saving`.
   | manual               // The map never rebuilds itself.
 
+pub type LookupCount = Int where it >= 1
+
+// How many hits and misses the map counts between the fades that it makes by itself.
+pub type FadeInterval =
+  | never
+  | lookups(LookupCount)
+  | automatic  // Four for each key that's in the map, and at least 1,000.
+
 pub data Options {
   rebuild_above: Threshold = :percent(5),
 
@@ -24,6 +32,8 @@ pub data Options {
 
   // The share of each weight that a fade keeps, unless the call to `fade` gives another.
   fade_keep: Percent = 50,
+
+  fade_every: FadeInterval = :never,
 }
 
 pub fn Options.method_for(self, key_count: Size) -> Method {
@@ -42,6 +52,14 @@ pub fn Options.is_review_due(self, key_count: Size, comparisons: Int) -> Bool {
   }
 
   comparisons >= max(work, 1000)
+}
+
+pub fn FadeInterval.is_reached(self, key_count: Size, lookups: Int) -> Bool {
+  match self {
+    :never => false
+    :lookups(interval) => lookups >= interval
+    :automatic => lookups >= max(4 * key_count, 1000)
+  }
 }
 
 pub fn Threshold.is_exceeded(self, current_cost: Cost, saving: Cost) -> Bool {

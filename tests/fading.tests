@@ -1,5 +1,5 @@
 // What a fade does, and when the map makes one by itself.
-import demandtree { DemandMap, Options, Stats, WeightError, Weights }
+import demandtree { DemandMap, FadeInterval, Options, Stats, WeightError, Weights }
 
 // The keys are 10, 20 and 30, and their values are 1, 2 and 3.
 fn three_keys(weights: Weights, options: Options = Options {}) -> DemandMap<Int, Int> {
@@ -12,6 +12,17 @@ fn ascending(count: Size, options: Options = Options {}) -> DemandMap<Int, Int> 
 
 fn key_costs(map: DemandMap<Int, Int>) -> List<Int> {
   map.entries().map(((key, _)) => Int(map.comparisons_for(key)))
+}
+
+// Gets the keys low..=high in turn, this many times over.
+fn get_in_turn(edit map: DemandMap<Int, Int>, low: Int, high: Int, times: Int) {
+  for _ in 0..times {
+    for key in low..=high { _ = map.get(key) }
+  }
+}
+
+fn get_repeatedly(edit map: DemandMap<Int, Int>, key: Int, times: Int) {
+  get_in_turn(edit map, key, key, times)
 }
 
 test "a fade keeps a share of each weight, rounded down, and leaves the tree alone" {
@@ -48,4 +59,85 @@ test "the faded weight stays exact past 2^63" {
   }
 
   expect map.stats().faded_weight == i128.parse("13835058055282163712")
+}
+
+test "only hits and misses count toward a fade, and every fade starts the count again" {
+  options = Options { fade_every: :lookups(3), rebuild_above: :manual }
+  var map = three_keys(Weights { keys: [8, 8, 8] }, options)
+  expect map.get(10) == 1 and map.get(10) == 1 and not map.has(25)
+  expect map.peek(10) == 1 and map.report() == map.rebuild()
+  expect map.insert(40, 4, weight: 5) is none
+  expect map.stats().fades == 0 and map.total_weight() == 32
+
+  expect map.get(30) == 3
+  expect map.weights() == Weights { keys: [5, 4, 5, 2], gaps: [0, 0, 0, 0, 0] }
+  expect map.stats().faded_weight == 17
+
+  _ = map.get(30)
+  _ = map.fade(100)
+  get_repeatedly(edit map, 30, 3)
+  expect map.stats().fades == 2
+  _ = map.get(30)
+  expect map.stats().fades == 3
+}
+
+test "a lookup fades first, so its review judges the faded weights" {
+  options = Options { fade_every: :lookups(1), fade_keep: 0, review_every: 1 }
+  var map = three_keys(Weights { keys: [100, 0, 0] }, options)
+  expect map.get(30) == 3 and map.stats().fades == 0 and map.stats().rebuilds == 0
+  expect map.get(30) == 3 and map.stats().fades == 1 and map.stats().rebuilds == 1
+  expect map.weights().keys == [0, 0, 1] and map.stats().faded_weight == 101
+  expect map.comparisons_for(30) == 1
+}
+
+fn saving_above_twenty(fade_every: FadeInterval) -> DemandMap<Int, Int> {
+  three_keys(Weights {}, Options { fade_every, review_every: 1, rebuild_above: :comparisons(20) })
+}
+
+test "a threshold that's an amount may never be reached once weights fade" {
+  var map = saving_above_twenty(:lookups(10))
+  get_repeatedly(edit map, 30, 1000)
+  expect map.stats().hits == 1000 and map.stats().fades == 99 and map.stats().rebuilds == 0
+  expect map.weights().keys == [0, 0, 19] and map.stats().faded_weight == 984
+  expect map.report().saving == 19
+
+  var unfading = saving_above_twenty(:never)
+  get_repeatedly(edit unfading, 30, 21)
+  expect unfading.stats().rebuilds == 0
+  _ = unfading.get(30)
+  expect unfading.stats().rebuilds == 1 and unfading.stats().fades == 0
+}
+
+test "the automatic interval is four lookups for each key that's in the map now" {
+  var map = ascending(500, Options { fade_every: :automatic })
+  get_in_turn(edit map, 1, 500, 3)
+  for key in 1..=124 { _ = map.remove(key) }
+  expect map.has(500) and map.stats().fades == 0
+  expect map.remove(125) == 0 and map.stats().fades == 0
+  expect map.has(500) and map.stats().fades == 1
+}
+
+test "the automatic interval is at least 1,000 lookups" {
+  var map = ascending(0, Options { fade_every: :automatic })
+  get_repeatedly(edit map, 1, 1000)
+  expect map.stats().fades == 0
+  expect map.get(1) is none and map.stats().fades == 1
+}
+
+test "a lookup fades just once, however far the count is past the interval" {
+  var map = ascending(1000, Options { fade_every: :automatic })
+  get_in_turn(edit map, 1, 1000, 3)
+  for key in 1..=1000 { _ = map.remove(key) }
+  get_repeatedly(edit map, 1, 1000)
+  expect map.stats().fades == 1
+}
+
+test "a map that fades follows its traffic after a long history" {
+  (fade_every, fades, total_weight, comparisons) =
+    each((FadeInterval.automatic, 833, 5425, 129), (:never, 0, 3_411_023, 253))
+  var map = ascending(1023, Options { fade_every })
+  get_in_turn(edit map, 1, 31, 100_000)
+  get_in_turn(edit map, 993, 1023, 10_000)
+  expect map.stats().fades == fades and map.total_weight() == total_weight
+  expect key_costs(map).last_items(31).sum() == comparisons
 }

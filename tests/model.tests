@@ -1,5 +1,7 @@
 // Compares the package, as a user sees it, with a plain list that's searched from the start.
-import demandtree { DemandMap, Options, Order, Percent, Threshold, Weights, natural_order }
+import demandtree {
+  DemandMap, FadeInterval, Options, Order, Percent, Threshold, Weights, natural_order,
+}
 import random
 
 type KeyNumber = Int where 0 <= it < 60
@@ -24,6 +26,7 @@ data Model {
   misses: Int = 0,
   fades: Int = 0,
   faded_weight: Int = 0,
+  lookups_since_fade: Int = 0,
 }
 
 fn Model.gap(self, position: Int) -> edit Int {
@@ -44,6 +47,7 @@ fn Model.fade(edit self, keep: Int) -> Int {
   for edit row in @rows { dropped += fade_weight(edit row.weight, keep) }
   @fades += 1
   @faded_weight += dropped
+  @lookups_since_fade = 0
   dropped
 }
 
@@ -68,7 +72,15 @@ fn Subject.cost_for(self, model: Model) -> Int {
 }
 
 // Counts a lookup, and returns the value that it should find.
-fn Model.look_up(edit self, key: Int) -> Int? {
+fn Model.look_up(edit self, key: Int, options: Options) -> Int? {
+  is_fade_due = match options.fade_every {
+    :never => false
+    :lookups(count) => @lookups_since_fade >= count
+    :automatic => @lookups_since_fade >= 1000 and @lookups_since_fade >= 4 * @rows.size
+  }
+
+  if is_fade_due { _ = @fade(options.fade_keep) }
+  @lookups_since_fade += 1
   if edit @rows.first_where(row => row.key == key) is some(row) {
     row.weight += 1
     @hits += 1
@@ -84,12 +96,12 @@ fn look_up<K: Owned + Copy>(
   edit subject: Subject<K>,
   edit model: Model,
   number: Int,
-  threshold: Threshold,
+  options: Options,
   by_get: Bool,
 ) {
   before = copy subject
   key = subject.key(number)
-  value = model.look_up(number)
+  value = model.look_up(number, options)
   if by_get {
     expect subject.map.get(key) == value
   } else {
@@ -100,6 +112,7 @@ fn look_up<K: Owned + Copy>(
   expect stats.comparisons == before.map.stats().comparisons + before.map.comparisons_for(key)
 
   // Each lookup is reviewed here, so a saving above the threshold is either made or isn't there.
+  threshold = options.rebuild_above
   old_cost = before.cost_for(model)
   if stats.rebuilds > before.map.stats().rebuilds {
     expect is_above(threshold, old_cost - subject.cost_for(model), old_cost)
@@ -155,7 +168,7 @@ fn run<K: Owned + Copy + Equal>(take subject: Subject<K>, steps: [Step], options
     subject.spelling = number
     match step {
       :get(key) | :has(key) =>
-        look_up(edit subject, edit model, 2 * key, options.rebuild_above, by_get: step is :get(_))
+        look_up(edit subject, edit model, 2 * key, options, by_get: step is :get(_))
       :insert(key, weight) => insert(edit subject, edit model, 2 * key, number, weight)
       :remove(key) => remove(edit subject, edit model, 2 * key)
       :range(low, high) => {
@@ -185,8 +198,15 @@ fn run<K: Owned + Copy + Equal>(take subject: Subject<K>, steps: [Step], options
 
 type KeyKind = ints | descending_ints | texts | texts_ignoring_case | pairs
 
-fn run_with(kind: KeyKind, steps: [Step], rebuild_above: Threshold, exact_limit: Size) {
-  options = Options { rebuild_above, exact_limit, review_every: 1 }
+fn run_with(
+  kind: KeyKind,
+  steps: [Step],
+  rebuild_above: Threshold,
+  exact_limit: Size,
+  fade_every: FadeInterval = :never,
+  fade_keep: Percent = 50,
+) {
+  options = Options { rebuild_above, exact_limit, fade_every, fade_keep, review_every: 1 }
   match kind {
     :ints => run(in_natural_order<Int>(int_key, options), steps, options)
     :descending_ints => run(ordered_by<Int>(descending, negated_key, options), steps, options)
@@ -234,6 +254,19 @@ test "the map agrees with a plain list" (steps: [Step], threshold: Threshold, ex
   for kind in KeyKind.all { run_with(kind, steps, threshold, exact_limit) }
 }
 
+// A longer interval would seldom be reached in a generated list.
+type ShortInterval = Int where 1 <= it <= 6
+
+test "a map that fades by itself agrees with a plain list" (
+  steps: [Step],
+  threshold: Threshold,
+  exact_limit: u8,
+  interval: ShortInterval,
+  fade_keep: Percent,
+) {
+  run_with(:ints, steps, threshold, exact_limit, :lookups(interval), fade_keep)
+}
+
 // Generated lists are too short to fill the map, and so to reach the approximation's sampling.
 fn long_run(seed: Int) -> List<Step> {
   var rng = random.new(seed)
@@ -258,4 +291,17 @@ test "the map agrees with a plain list over a long run" {
 
 test "each kind of key agrees with a plain list over a long run" {
   run_with(each(KeyKind.all), long_run(3), :percent(2), each(0, 40))
+}
+
+test "a map that fades by itself agrees with a plain list over a long run" {
+  threshold = each(Threshold.percent(2), :comparisons(5), :manual)
+  run_with(:ints, long_run(4), threshold, each(0, 40), :lookups(15), fade_keep: 90)
+}
+
+// A fade by hand would start the count again long before it got to 1,000.
+test "a map with the automatic interval agrees with a plain list over a long run" {
+  steps =
+    (long_run(5) + long_run(6) + long_run(7) + long_run(8)).filter(step => step is not :fade(_))
+  expect steps.count(step => step is :get(_) | :has(_)) > 1000
+  run_with(:ints, steps, :percent(2), 40, :automatic)
 }
