@@ -1,6 +1,7 @@
 // A search tree and the traffic that shapes it. This is all of a map but its keys and values, so
 // what's proved here holds for every type of key.
 
+import hint
 import ./approximate
 import ./cost { Cost, cost_of, weighted_depth }
 import ./exact { is_cheapest }
@@ -73,6 +74,7 @@ pub fn Index.record(edit self, search: Search) {
   claim @is_rebuilt_since(old self) or @balance == old @balance
 
   if @options.fade_every.is_reached(@shape.key_count(), @lookups_since_fade) {
+    hint.cold_path()  // Without this, even a map that never fades is slowed a little.
     _ = @fade(@options.fade_keep)
   }
 

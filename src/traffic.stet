@@ -75,10 +75,16 @@ pub fn Traffic.remove_key(edit self, key: Size) {
 
 // Keeps this share of each weight, rounded down, and returns the weight that's dropped.
 pub fn Traffic.fade(edit self, keep: Percent) -> Weight {
-  weights = @weights.map(weight => Weight(weight.mul_div(keep, 100, :floor) else never))
-  old_total = @total
-  self = Traffic { weights, total: weights.sum() }
-  old_total - @total
+  var dropped: Weight = 0
+  for edit weight in @weights {
+    // The hundreds are taken first, since `weight * keep` may not fit in an Int.
+    kept = weight / 100 * keep + weight % 100 * keep / 100
+    dropped += weight - kept
+    weight = kept
+  }
+
+  @total -= dropped
+  dropped
 }
 
 // Item i is the weight of all the slots before slot i.
