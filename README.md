@@ -70,7 +70,9 @@ Load many entries with `of`, since each insert shifts the entries after it. Keys
 
 **Entries.** They stay in order, and a lookup finds a key's value just when the key is there. An insert, a removal or a change through `get` leaves every other entry alone, and a lookup or a rebuild changes none. `range` and `rank` give just what a scan of the entries would.
 
-**Counting.** `get` and `has` add 1 to the key that you asked for, or to the gap that it falls in, and to no other. They search the tree once, and add one hit or one miss to `stats()`, with that search's comparisons. Inserting or removing a key shares out weights as the table says, and loses none.
+**Counting.** After any fade that's due, `get` and `has` add 1 to the key that you asked for, or to the gap that it falls in, and to no other. They search the tree once, and add one hit or one miss to `stats()`, with that search's comparisons. Inserting or removing a key shares out weights as the table says, and loses none.
+
+**Fading.** A fade takes each weight w to ⌊w × percentage / 100⌋. `fade` returns what it dropped, and adds that and one fade to `stats()`. It leaves alone the entries, the tree, the rest of `stats()`, the limit on a lookup and the count toward the next review. `get` and `has` fade once, by `fade_keep`, just when the lookups since the last fade have reached `fade_every`, and any review then judges the faded weights. No other call fades by itself, or counts toward a fade.
 
 **The limit on a lookup.** No hit or miss takes more than D + 2 × ⌈log₂(m + 1)⌉ comparisons, after any calls, and with any weights and options.
 

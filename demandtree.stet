@@ -41,6 +41,7 @@ pub type DemandMap<K: Owned, V: Owned> {
   claim @entries.size == @index.shape.key_count()
   claim if is_total_order(@compare) { ascend(@entries, @compare) }
   claim every method except [get] { @has_same_settings(old self) }
+  claim every method except [get, has, look_up, fade] { @index.has_same_fades(old @index) }
 
 // Compares two keys with `==` and `<`. Floats are left out, since a NaN has no place in that order.
 // Compare their `ordered_bits()`.
@@ -133,6 +134,7 @@ fn DemandMap.look_up(edit self, key: K) -> Search {
   claim identical(@entries, old @entries)
     and @index.is_kept_or_justified(old @index, old @index.shape.nodes)
   claim @index.is_rebuilt_since(old @index) or @index.balance == old @index.balance
+  claim @index.is_faded_on_time(old @index)
 
   search = @search(key)
   @index.record(search)
@@ -265,6 +267,10 @@ pub fn DemandMap.rebuild(edit self) -> Report {
 // Keeps `keep` percent of each key's and each gap's weight, rounded down, and returns the weight
 // that it dropped. If `keep` is left out, it's the map's `fade_keep`. The tree stays as it is.
 pub fn DemandMap.fade(edit self, keep: Percent? = none) -> Weight {
+  claim @index.is_faded_once(old @index, keep else @index.options.fade_keep)
+  claim result == (old self).total_weight() - @total_weight()
+  claim identical(@entries, old @entries)
+
   @index.fade(keep else @index.options.fade_keep)
 }
 
@@ -331,17 +337,19 @@ pub spec fn DemandMap.has_counted_once(self, before: DemandMap<K, V>, key: K) ->
 }
 
 // Whether 1 was added to this key's weight, or to that of the gap that it falls in, and to no
-// other. This goes by the keys alone, so it can't share a mistake with the search.
+// other, after any fade that was due. This goes by the keys alone, so it can't share a mistake with
+// the search.
 pub spec fn DemandMap.has_credited(self, before: DemandMap<K, V>, key: K) -> Bool {
   weights = @index.traffic.weights
-  old_weights = before.index.traffic.weights
-  if weights.size != old_weights.size { return false }
+  if weights.size != before.index.traffic.weights.size { return false }
   are_keys_right = every i, entry in @entries {
-    weights[2 * i + 1] == old_weights[2 * i + 1] + if @is_same_key(key, entry.0) { 1 } else { 0 }
+    weights[2 * i + 1]
+      == before.index.weight_at_lookup(2 * i + 1) + if @is_same_key(key, entry.0) { 1 } else { 0 }
   }
 
   are_gaps_right = every i in 0..=@entries.size {
-    weights[2 * i] == old_weights[2 * i] + if @falls_in_gap(key, i) { 1 } else { 0 }
+    weights[2 * i]
+      == before.index.weight_at_lookup(2 * i) + if @falls_in_gap(key, i) { 1 } else { 0 }
   }
 
   are_keys_right and are_gaps_right
@@ -353,11 +361,12 @@ spec fn DemandMap.falls_in_gap(self, key: K, gap: Int) -> Bool {
     and (gap == @entries.size or @compare(key, @entries[gap].0) == :less)
 }
 
-// Whether a lookup of this key rebuilt the tree just if a review was due and a rebuild would save
-// more than the threshold.
+// Whether a lookup of this key faded just if that was due, and rebuilt the tree just if a review
+// was due and a rebuild would save more than the threshold.
 pub spec fn DemandMap.has_followed_policy(self, before: DemandMap<K, V>, key: K) -> Bool {
   nodes = before.index.shape.nodes
-  @index.is_kept_or_justified(before.index, nodes)
+  @index.is_faded_on_time(before.index)
+    and @index.is_kept_or_justified(before.index, nodes)
     and @index.is_reviewed_on_time(before.index, nodes, before.comparisons_for(key))
     and (@index.is_rebuilt_since(before.index) or @index.balance == before.index.balance)
 }

@@ -184,6 +184,7 @@ fn reach_every_claim<K: Owned + Copy>(take map: DemandMap<K, Int>, key: K) {
   _ = map.report()
   _ = map.rebuild()
   _ = map.weights()
+  _ = map.fade()
   _ = get_is_peek(edit map, key)
   get_is_counted(edit map, key)
   edit_then_peek(edit map, key, 0, key)

@@ -5,9 +5,9 @@ import hint
 import ./approximate
 import ./cost { Cost, cost_of, weighted_depth }
 import ./exact { is_cheapest }
-import ./policy { Method, Options, calls_for_review, saves_enough }
+import ./policy { Method, Options, calls_for_fade, calls_for_review, saves_enough }
 import ./shape { Balance, Search, Shape, depth, without_key }
-import ./traffic { Percent, Place, Traffic, Weight, is_joined, is_split }
+import ./traffic { Percent, Place, Traffic, Weight, faded, is_faded, is_joined, is_split }
 
 // What has happened since the map was made. Weights that the user supplied aren't lookups.
 pub data Stats {
@@ -43,6 +43,7 @@ pub type Index {
 }
   claim @shape.key_count() == @traffic.key_count() and @balance.fits(@shape)
   claim every method { @options == old @options }
+  claim every method except [record, fade] { @has_same_fades(old self) }
 
 pub fn Index.new(take traffic: Traffic, options: Options) -> Index {
   claim result.traffic == old traffic and result.options == options
@@ -67,7 +68,7 @@ fn build(traffic: Traffic, method: Method) -> Shape {
 // judges the faded weights.
 pub fn Index.record(edit self, search: Search) {
   require search.place.slot() < @traffic.weights.size
-  claim is_counted(old self, self, search.place)
+  claim is_counted(old self, self, search.place) and @is_faded_on_time(old self)
   claim @stats.comparisons == old @stats.comparisons + search.comparisons
   claim @is_kept_or_justified(old self, old @shape.nodes)
   claim @is_reviewed_on_time(old self, old @shape.nodes, search.comparisons)
@@ -114,6 +115,8 @@ pub fn Index.remove_key(edit self, key: Size) {
 }
 
 pub fn Index.fade(edit self, keep: Percent) -> Weight {
+  claim @is_faded_once(old self, keep) and result == old @traffic.total - @traffic.total
+
   dropped = @traffic.fade(keep)
   @stats.fades += 1
   @stats.faded_weight += dropped
@@ -261,23 +264,74 @@ pub spec fn Index.is_unlinked(self, before: Index, key: Int) -> Bool {
     and @balance.has_only_lifted(@shape.nodes, before.balance, before.shape.nodes, key)
 }
 
+// Whether one fade has kept this share of each weight, has been counted with what it dropped, and
+// has changed nothing else.
+pub spec fn Index.is_faded_once(self, before: Index, keep: Int) -> Bool {
+  is_faded(before.traffic.weights, @traffic.weights, keep)
+    and @stats.fades == before.stats.fades + 1
+    and @stats.faded_weight == before.stats.faded_weight + before.traffic.total - @traffic.total
+    and @lookups_since_fade == 0
+    and @stats == Stats { ..before.stats, fades: @stats.fades, faded_weight: @stats.faded_weight }
+    and @shape == before.shape
+    and @balance == before.balance
+    and @comparisons_since_review == before.comparisons_since_review
+}
+
+spec fn Index.is_fade_due(self) -> Bool {
+  calls_for_fade(@options.fade_every, @shape.nodes.size, @lookups_since_fade)
+}
+
+// The weight that the next lookup finds in a slot, after any fade that it makes first.
+pub spec fn Index.weight_at_lookup(self, slot: Int) -> Int {
+  weight = @traffic.weights.get(slot) else return 0
+  if @is_fade_due() { faded(weight, @options.fade_keep) } else { weight }
+}
+
+// Whether a lookup faded once if that was due, and otherwise not at all. Either way, it counts
+// toward the next fade.
+pub spec fn Index.is_faded_on_time(self, before: Index) -> Bool {
+  if before.is_fade_due() {
+    @stats.fades == before.stats.fades + 1 and @lookups_since_fade == 1
+  } else {
+    @stats.fades == before.stats.fades
+      and @stats.faded_weight == before.stats.faded_weight
+      and @lookups_since_fade == before.lookups_since_fade + 1
+  }
+}
+
+// Whether there's been no fade, and nothing has counted toward one.
+pub spec fn Index.has_same_fades(self, other: Index) -> Bool {
+  @stats.fades == other.stats.fades
+    and @stats.faded_weight == other.stats.faded_weight
+    and @lookups_since_fade == other.lookups_since_fade
+}
+
 // Whether nothing has been counted yet.
 pub spec fn Index.is_unused(self) -> Bool {
-  @stats == Stats { ..@stats, hits: 0, misses: 0, comparisons: 0, rebuilds: 0 }
+  @stats == Stats {
+    ..@stats,
+    hits: 0,
+    misses: 0,
+    comparisons: 0,
+    rebuilds: 0,
+    fades: 0,
+    faded_weight: 0,
+  }
     and @comparisons_since_review == 0
+    and @lookups_since_fade == 0
 }
 
 pub spec fn Stats.has_same_lookups(self, other: Stats) -> Bool {
   @hits == other.hits and @misses == other.misses and @comparisons == other.comparisons
 }
 
-// Whether one lookup was counted, at this place and no other.
+// Whether one lookup was counted, at this place and no other, after any fade that was due.
 pub spec fn is_counted(before: Index, after: Index, place: Place) -> Bool {
   weights = before.traffic.weights
   place.slot() < weights.size
     and after.traffic.weights.size == weights.size
-    and (every slot, weight in weights {
-      after.traffic.weights[slot] == weight + if slot == place.slot() { 1 } else { 0 }
+    and (every slot, weight in after.traffic.weights {
+      weight == before.weight_at_lookup(slot) + if slot == place.slot() { 1 } else { 0 }
     })
     and after.stats.hits == before.stats.hits + (if place is :key(_) { 1 } else { 0 })
     and after.stats.misses == before.stats.misses + (if place is :gap(_) { 1 } else { 0 })

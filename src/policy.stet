@@ -55,6 +55,8 @@ pub fn Options.is_review_due(self, key_count: Size, comparisons: Int) -> Bool {
 }
 
 pub fn FadeInterval.is_reached(self, key_count: Size, lookups: Int) -> Bool {
+  claim result == calls_for_fade(self, key_count, lookups)
+
   match self {
     :never => false
     :lookups(interval) => lookups >= interval
@@ -85,4 +87,10 @@ pub spec fn calls_for_review(options: Options, key_count: Int, comparisons: Int)
     none => comparisons >= 1000
       and comparisons >= key_count * (if key_count <= options.exact_limit { key_count } else { 64 })
   }
+}
+
+// Whether this many lookups since the last fade call for another.
+pub spec fn calls_for_fade(interval: FadeInterval, key_count: Int, lookups: Int) -> Bool {
+  (interval is :lookups(count) and count <= lookups)
+    or (interval is :automatic and 1000 <= lookups and key_count <= lookups / 4)
 }

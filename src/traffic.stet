@@ -75,6 +75,9 @@ pub fn Traffic.remove_key(edit self, key: Size) {
 
 // Keeps this share of each weight, rounded down, and returns the weight that's dropped.
 pub fn Traffic.fade(edit self, keep: Percent) -> Weight {
+  claim is_faded(old @weights, @weights, keep)
+  claim result == old @total - @total
+
   var dropped: Weight = 0
   for edit weight in @weights {
     // The hundreds are taken first, since `weight * keep` may not fit in an Int.
@@ -133,3 +136,10 @@ pub spec fn is_joined(before: [Int], after: [Int], key: Int) -> Bool {
     and after
       == before[..slot] + [before[slot] + before[slot + 1] + before[slot + 2]] + before[slot + 3..]
 }
+
+// Whether each weight was cut to this percentage of itself.
+pub spec fn is_faded(before: [Int], after: [Int], keep: Int) -> Bool {
+  after.size == before.size and every slot, weight in before { after[slot] == faded(weight, keep) }
+}
+
+pub spec fn faded(weight: Int, keep: Int) -> Int { weight * keep / 100 }
