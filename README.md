@@ -72,7 +72,9 @@ Load many entries with `of`, since each insert shifts the entries after it. Keys
 
 **Counting.** After any fade that's due, `get` and `has` add 1 to the key that you asked for, or to the gap that it falls in, and to no other. They search the tree once, and add one hit or one miss to `stats()`, with that search's comparisons. Inserting or removing a key shares out weights as the table says, and loses none.
 
-**Fading.** A fade takes each weight w to ⌊w × percentage / 100⌋. `fade` returns what it dropped, and adds that and one fade to `stats()`. It leaves alone the entries, the tree, the rest of `stats()`, the limit on a lookup and the count toward the next review. `get` and `has` fade once, by `fade_keep`, just when the lookups since the last fade have reached `fade_every`, and any review then judges the faded weights. No other call fades by itself, or counts toward a fade.
+**Fading.** A fade takes each weight w to ⌊w × percentage / 100⌋. `fade` returns what it dropped, and adds that and one fade to `stats()`. It changes no entry and no lookup's comparisons, and leaves alone the rest of `stats()`, the limit on a lookup and the count toward the next review. It never makes a key or a gap heavier, or puts a lighter one ahead of a heavier one. `get` and `has` fade once, by `fade_keep`, just when the lookups since the last fade have reached `fade_every`, and any review then judges the faded weights. No other call fades by itself, or counts toward a fade.
+
+**All weight is accounted for.** After any calls, the total weight plus the faded weight equals the weights that the map started with, plus those of the keys added since, plus the hits and misses.
 
 **The limit on a lookup.** No hit or miss takes more than D + 2 × ⌈log₂(m + 1)⌉ comparisons, after any calls, and with any weights and options.
 

@@ -9,7 +9,9 @@ import ./src/order
 import ./src/policy
 import ./src/shape { Search, Shape, depth, every_depth_is_within_limit, without_key }
 import ./src/traffic { Place, is_joined, is_split }
-import ./src/weights { are_valid, from_traffic, is_as_given, max_total_weight, to_traffic }
+import ./src/weights {
+  are_valid, from_traffic, is_as_given, max_total_weight, to_traffic, total_of,
+}
 
 pub type FadeInterval = policy.FadeInterval
 pub type LookupCount = policy.LookupCount
@@ -42,6 +44,9 @@ pub type DemandMap<K: Owned, V: Owned> {
   claim if is_total_order(@compare) { ascend(@entries, @compare) }
   claim every method except [get] { @has_same_settings(old self) }
   claim every method except [get, has, look_up, fade] { @index.has_same_fades(old @index) }
+
+  // All weight is accounted for.
+  claim every method except [get, insert] { @supplied_weight() == (old self).supplied_weight() }
 
 // Compares two keys with `==` and `<`. Floats are left out, since a NaN has no place in that order.
 // Compare their `ordered_bits()`.
@@ -159,6 +164,10 @@ pub fn DemandMap.insert(edit self, take key: K, take value: V, weight: Weight = 
       and (old self).total_weight() + weight > max_total_weight)
   claim if succeeds {
     @total_weight() == (old self).total_weight() + if result is none { weight } else { 0 }
+  }
+
+  claim if succeeds {
+    @supplied_weight() == (old self).supplied_weight() + if result is none { weight } else { 0 }
   }
 
   claim if succeeds {
@@ -313,6 +322,12 @@ pub spec fn DemandMap.has_same_settings(self, other: DemandMap<K, V>) -> Bool {
   identical(@compare, other.compare) and @index.options == other.index.options
 }
 
+// All the weight that the map has or has dropped, less its hits and misses. So long as none is lost
+// or made up, that's the weights that it started with, plus those of the keys added since.
+pub spec fn DemandMap.supplied_weight(self) -> Int {
+  @total_weight() + @stats().faded_weight - @stats().hits - @stats().misses
+}
+
 // Whether this is a new map that has just what the user gave it. Within their size limit, its tree
 // is the cheapest for their weights.
 pub spec fn DemandMap.is_built_from(
@@ -323,6 +338,7 @@ pub spec fn DemandMap.is_built_from(
 ) -> Bool {
   identical(@entries, entries)
     and is_as_given(@index.traffic, weights)
+    and @supplied_weight() == total_of(weights, entries.size)
     and @index.options == options
     and @index.is_freshly_built()
     and @index.is_unused()

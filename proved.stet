@@ -1,6 +1,6 @@
 // Laws about several calls, in a user's terms. This file is only here for its proofs.
 
-import ./demandtree { DemandMap, Order, Weight, natural_order }
+import ./demandtree { DemandMap, Order, Percent, Weight, natural_order }
 import ./src/shape { Shape }
 
 // A lookup is counted once. Neither that nor any rebuild that follows changes what the map holds.
@@ -18,6 +18,7 @@ pub fn get_is_counted<K: Owned + Copy>(edit map: DemandMap<K, Int>, key: K) {
   claim map.has_counted_once(old map, key)
   claim if map.has_total_order() { map.has_credited(old map, key) }
   claim map.has_followed_policy(old map, key) and map.has_same_settings(old map)
+  claim map.supplied_weight() == (old map).supplied_weight()
   claim Shape.search.calls.size == 1
 
   _ = map.get(key)
@@ -98,6 +99,14 @@ pub fn removal_spares_others<K: Owned + Copy>(edit map: DemandMap<K, Int>, key: 
   claim if is_other and (old map).has_built_key(other) { map.has_built_key(other) }
 
   _ = map.remove(key)
+}
+
+// A fade changes no entry, and no lookup's answer or comparisons.
+pub fn fade_spares_lookups<K: Owned + Copy>(edit map: DemandMap<K, Int>, keep: Percent?, key: K) {
+  claim identical(map.entries(), (old map).entries()) and map.peek(key) == (old map).peek(key)
+  claim map.comparisons_for(key) == (old map).comparisons_for(key)
+
+  _ = map.fade(keep)
 }
 
 // A map that's built in the natural order finds just what it was given.
@@ -192,4 +201,5 @@ fn reach_every_claim<K: Owned + Copy>(take map: DemandMap<K, Int>, key: K) {
   remove_then_peek(edit map, key, key)
   insert_spares_others(edit map, key, 1, key)
   removal_spares_others(edit map, key, key)
+  fade_spares_lookups(edit map, none, key)
 }

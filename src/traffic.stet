@@ -1,5 +1,7 @@
 // How often each key is looked up, and how often a lookup misses in each gap.
 
+part proofs/traffic
+
 // A number of lookups, whether they were counted or estimated.
 pub type Weight = Int where it >= 0
 
@@ -26,6 +28,7 @@ pub fn Traffic.new(keys: [Weight], gaps: [Weight]) -> Traffic {
   claim result.key_count() == keys.size
   claim every i, weight in keys { result.weights[2 * i + 1] == weight }
   claim every i, weight in gaps { result.weights[2 * i] == weight }
+  claim result.total == keys.sum() + gaps.sum()
 
   weights = List.filled_by(keys.size + gaps.size, slot => if slot % 2 == 0 {
     gaps[slot / 2]
@@ -33,6 +36,7 @@ pub fn Traffic.new(keys: [Weight], gaps: [Weight]) -> Traffic {
     keys[slot / 2]
   })
 
+  proof slots_add_up(weights, keys, gaps)
   Traffic { weights, total: weights.sum() }
 }
 
@@ -77,6 +81,13 @@ pub fn Traffic.remove_key(edit self, key: Size) {
 pub fn Traffic.fade(edit self, keep: Percent) -> Weight {
   claim is_faded(old @weights, @weights, keep)
   claim result == old @total - @total
+
+  // A fade never adds weight, or puts a lighter place ahead of a heavier one.
+  claim every slot, weight in old @weights {
+    @weights[slot] <= weight and every other, other_weight in old @weights {
+      if weight <= other_weight { @weights[slot] <= @weights[other] }
+    }
+  }
 
   var dropped: Weight = 0
   for edit weight in @weights {

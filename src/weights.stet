@@ -31,7 +31,9 @@ WeightError is Shown {
 pub fn to_traffic(weights: Weights, key_count: Size) -> Traffic fails WeightError {
   claim succeeds == are_valid(weights, key_count)
   claim if succeeds {
-    result.key_count() == key_count and is_as_given(result, weights)
+    result.key_count() == key_count
+      and is_as_given(result, weights)
+      and result.total == total_of(weights, key_count)
   }
 
   keys = weights.keys else List.filled(key_count, 1)
@@ -57,11 +59,15 @@ pub fn from_traffic(traffic: Traffic) -> Weights {
 
 // Whether there's a weight for each key and gap, none is negative, and they add up to at most 2^62.
 pub spec fn are_valid(weights: Weights, key_count: Int) -> Bool {
-  key_total = if weights.keys is some(keys) { keys.sum() } else { key_count }
-  gap_total = if weights.gaps is some(gaps) { gaps.sum() } else { 0 }
   is_valid_list(weights.keys, key_count)
     and is_valid_list(weights.gaps, key_count + 1)
-    and key_total + gap_total <= (1 << 62)
+    and total_of(weights, key_count) <= (1 << 62)
+}
+
+pub spec fn total_of(weights: Weights, key_count: Int) -> Int {
+  key_total = if weights.keys is some(keys) { keys.sum() } else { key_count }
+  gap_total = if weights.gaps is some(gaps) { gaps.sum() } else { 0 }
+  key_total + gap_total
 }
 
 spec fn is_valid_list(given: List<Int>?, count: Int) -> Bool {
