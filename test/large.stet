@@ -62,6 +62,31 @@ fn serve_a_million_keys() {
   })
 }
 
+fn fade_a_million_keys() {
+  count = 1_000_000
+  var map = DemandMap.of(even_keys(count), skewed(count), Options { fade_every: :automatic })
+  supplied = map.total_weight()
+  timed("10,000,000 of those lookups, with automatic fades", () => {
+    for i in 0..10_000_000 { _ = map.has(i % 100 * 19_997) }
+  })
+
+  check(map.stats().fades == 2 and map.comparisons_for(0) <= 10, "a map that fades adapts")
+  timed("100 fades, {count} keys", () => {
+    for _ in 0..100 { _ = map.fade(99) }
+  })
+
+  check(
+    map.total_weight() + map.stats().faded_weight == supplied + 10_000_000,
+    "all weight is accounted for",
+  )
+
+  _ = map.fade(0)
+  timed("rebuild with no weight left, {count} keys", () => { _ = map.rebuild() })
+  for key in 0..2 * count {
+    check(map.comparisons_for(key) <= 20, "a rebuild balances keys whose weight has all faded")
+  }
+}
+
 fn insert_in_order(count: Size, options: Options) {
   var map = DemandMap.of(even_keys(0), options: options)
   timed("{count} inserts in order, with the threshold {options.rebuild_above}", () => {
@@ -83,6 +108,7 @@ fn insert_in_order(count: Size, options: Options) {
 fn main() {
   compare_methods(2000)
   serve_a_million_keys()
+  fade_a_million_keys()
   insert_in_order(100_000, Options {})
   insert_in_order(1_000_000, Options { rebuild_above: :manual })
 }
