@@ -30,6 +30,31 @@ Each key has a weight, and so does each *gap*: before the first key, between two
 
 A tree's *cost* is the sum of each weight times the comparisons that it takes to reach that key or gap. A comparison has three answers, so a lookup makes one at each node. In the natural order, that's an `==` and then, if the keys differ, a `<`.
 
+## Letting old traffic fade
+By default the map never forgets, so a long history outweighs a change in traffic. A *fade* keeps a percentage of every weight, rounded down, including the weights that you supplied. Set `fade_every` to have the map fade by itself, and recent lookups then count for more than old ones.
+
+```stet
+import local/demandtree { DemandMap, Options }
+
+fn main() {
+  entries = List.filled_by(1023, i => (i + 1, 0))
+  var map = DemandMap.of(entries, options: Options { fade_every: :automatic })
+
+  // The first 31 keys are popular for a long time, and then the last 31 are.
+  for i in 0..3_100_000 { _ = map.get(1 + i % 31) }
+  for i in 0..310_000 { _ = map.get(993 + i % 31) }
+
+  var comparisons = 0
+  for key in 993..=1023 { comparisons += map.comparisons_for(key) }
+  Console.print("{comparisons}")  // 129, the fewest possible. With :never, it's 253.
+}
+```
+
+A `get` or `has` that finds that the interval has been reached fades first, and is then counted as usual. A fade doesn't change the tree. The next review or rebuild does that, by the faded weights. To choose the moment yourself, call `fade`, which works with any options and starts the interval again.
+
+- **A short interval takes time and chases noise.** Each fade visits every key and gap, and leaves so few lookups to judge by that the map rebuilds itself for chance runs of them.
+- **A threshold given as an amount may never be reached once weights fade.** Fading stops the weights from growing, and so the saving too. Prefer `:percent(p)` to `:comparisons(n)`.
+
 ## Calls
 | Call | What it does |
 |-|-|
@@ -43,7 +68,8 @@ A tree's *cost* is the sum of each weight times the comparisons that it takes to
 | `size()`, `entries()`, `range(low, high)`, `rank(key)` | Read the map in order, and count nothing. |
 | `report()` | Gives the current cost, the cost after a rebuild and the saving, labeled `:exact` or `:approximate`. |
 | `rebuild()` | Rebuilds now, whatever the saving, and returns that report. |
-| `stats()` | Gives the hits, misses, comparisons and rebuilds so far, and the last build's label. |
+| `fade(keep)` | Fades now, and returns the weight that it dropped. It keeps `keep` percent of each weight, or `fade_keep` if that's left out. |
+| `stats()` | Gives the hits, misses, comparisons, rebuilds and `fades` so far, and the last build's label. `faded_weight` is the weight that the fades have dropped in all, as an i128. These counts never fade. |
 | `weights()`, `total_weight()` | Give the current weights, which you can pass to `of` to start another map, unless lookups have taken their total over 2^62. |
 
 | Option | Default | Meaning |
@@ -51,6 +77,10 @@ A tree's *cost* is the sum of each weight times the comparisons that it takes to
 | `rebuild_above` | `:percent(5)` | What an automatic rebuild's saving has to exceed: `:percent(p)` of the current cost, or `:comparisons(n)`. `:manual` turns automatic rebuilds off. |
 | `review_every` | Grows with the map | The comparisons between reviews of the saving. For n keys it's n² up to `exact_limit` and 64n above it, and at least 1,000. |
 | `exact_limit` | 2,000 | The most keys that get an exact build, by Knuth's dynamic program. A larger map gets an approximate one. |
+| `fade_every` | `:never` | The hits and misses between automatic fades: `:lookups(n)`, with n at least 1, or `:automatic`, which is four for each key that's in the map, and at least 1,000. A `:manual` threshold doesn't stop them. |
+| `fade_keep` | 50 | The percentage of each weight that an automatic fade keeps. |
+
+A percentage is a whole number from 0 to 100. The compiler refuses a literal that's out of its range, and any other such value panics.
 
 ## Speed
 | | Grows as | Measured, with Int keys |
@@ -58,6 +88,7 @@ A tree's *cost* is the sum of each weight times the comparisons that it takes to
 | An exact build | n², in time and memory | 45 ms and 32 MB for 2,000 keys |
 | An approximate build | About n | 0.5 s for a million keys |
 | An insert or a removal | n, with log n comparisons | 2 ms at the front of a million keys |
+| A fade | n, with no comparisons | 5 ms for a million keys |
 
 A report or a review takes about as long as a build, and a review runs inside the `get`, `has` or `insert` that makes it due. If that pause matters, choose `:manual`, and call `rebuild` when it suits you.
 
@@ -93,8 +124,9 @@ Load many entries with `of`, since each insert shifts the entries after it. Keys
 - How close the approximation comes. It's within 1% of the lowest cost on 2,000 skewed keys, and within one comparison a lookup on generated weights. With one popular key or gap anywhere among 200 light keys, it's within 1%, and reaches that place in the fewest comparisons.
 - That a build balances keys with no weight, which also keeps its recursion shallow.
 - That a removal makes no miss dearer, except in the gap that it leaves. There it costs at most what the dearer of the two old gaps did.
-- The defaults of 5%, of 2,000 keys and of a new key's weight.
+- The defaults of 5%, of 2,000 keys, of a new key's weight and of the two options for fading.
+- That a map that fades follows its traffic, as in the example above.
 - Which error a refusal gives, and its message.
 - That a lookup compares your key only with those on its path, and that `insert`, `remove`, `range` and `rank` use binary search.
 
-The tests also compare the exact build with every tree on up to six keys, and the map with a plain list, for Ints in both directions, Texts with and without case, and pairs. They check the cost of every hit and miss after each of many generated calls. One script checks that the natural order refuses floats. Another runs a million keys, and prints its times but doesn't check them.
+The tests also compare the exact build with every tree on up to six keys, and the map with a plain list, for Ints in both directions, Texts with and without case, and pairs. They check the cost of every hit and miss after each of many generated calls. One script checks that the natural order refuses floats, and one that options out of range are refused. Another runs a million keys, and prints its times but doesn't check them.
