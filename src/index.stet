@@ -1,7 +1,6 @@
 // A search tree and the traffic that shapes it. This is all of a map but its keys and values, so
 // what's proved here holds for every type of key.
 
-import hint
 import ./approximate
 import ./cost { Cost, cost_of, weighted_depth }
 import ./exact { is_cheapest }
@@ -74,12 +73,15 @@ pub fn Index.record(edit self, search: Search) {
   claim @is_reviewed_on_time(old self, old @shape.nodes, search.comparisons)
   claim @is_rebuilt_since(old self) or @balance == old @balance
 
-  if @options.fade_every.is_reached(@shape.key_count(), @lookups_since_fade) {
-    hint.cold_path()  // Without this, even a map that never fades is slowed a little.
-    _ = @fade(@options.fade_keep)
+  // A map that never fades by itself keeps no count, which makes its lookups a little quicker.
+  if @options.fade_every is not :never {
+    if @options.fade_every.is_reached(@shape.key_count(), @lookups_since_fade) {
+      _ = @fade(@options.fade_keep)
+    }
+
+    @lookups_since_fade += 1
   }
 
-  @lookups_since_fade += 1
   @traffic.add(search.place, 1)
   @stats.comparisons += search.comparisons
   match search.place {
@@ -288,14 +290,14 @@ pub spec fn Index.weight_at_lookup(self, slot: Int) -> Int {
 }
 
 // Whether a lookup faded once if that was due, and otherwise not at all. Either way, it counts
-// toward the next fade.
+// toward the next automatic fade, if the map makes those.
 pub spec fn Index.is_faded_on_time(self, before: Index) -> Bool {
   if before.is_fade_due() {
     @stats.fades == before.stats.fades + 1 and @lookups_since_fade == 1
   } else {
     @stats.fades == before.stats.fades
       and @stats.faded_weight == before.stats.faded_weight
-      and @lookups_since_fade == before.lookups_since_fade + 1
+      and (@options.fade_every is :never or @lookups_since_fade == before.lookups_since_fade + 1)
   }
 }
 
