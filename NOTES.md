@@ -1,7 +1,8 @@
 # Notes
 
 ## Open questions about the spec
-None.
+- Is a renamed key one of the "keys added" in rule 7? The ticket's cases never take a key past another, and such a key needs a new place in the tree. In a full tree, it can't get one within D comparisons unless other keys get dearer, perhaps the most popular ones. So for now it counts toward m, as it does when it's removed and inserted again, and the other keys are spared as in rule 8. A rename that passes no key doesn't count, and no rename adds weight in rule 9.
+- Where should the gaps' weights go in a rename? The ticket doesn't say. For now they follow the rules for a removal and an insert, as below.
 
 ## Rules that must always hold
 1. I get back what I stored, in key order, whatever shape the tree has and however often it's rebuilt.
@@ -14,6 +15,8 @@ None.
 8. Short of a rebuild, an insert never makes a key from the last build dearer to find, and adds at most one comparison for any other. A removal makes no other key dearer.
 9. All weight is accounted for. The total weight plus the faded weight always equals the weights that the map started with, plus those of the keys added since, plus my hits and misses.
 10. A fade changes no entry, and no lookup's comparisons.
+11. After a rename, the new key has the value and the weight that the old one had.
+12. A rename that fails changes nothing.
 
 ## Other rules
 - A fade takes each key's and each gap's weight w to ⌊w × percentage / 100⌋, exactly, whether it was supplied or counted. Reports, thresholds, rebuilds, `weights()` and the limit of 2^62 all go by the weights as they now are.
@@ -23,6 +26,10 @@ None.
 - A `:manual` threshold doesn't stop fades.
 - `stats()` counts every fade, even one that drops nothing, and its faded weight stays exact past 2^63. Hits, misses, comparisons and rebuilds never fade.
 - Lookups that take the weights past 2^62 don't bring on a fade. Such a map still counts lookups, but takes no new key until a fade makes room.
+- A rename fails if the old key isn't there, or else if another entry has the new one, and for no other reason, even if the weights are past 2^62.
+- A rename isn't a hit or a miss, and leaves `stats()` alone. It starts no fade or review, and counts toward neither.
+- A rename that passes no other key changes only the stored key, so the entry keeps its place in the tree, and each gap keeps its weight. That includes one between two spellings of the same key.
+- A rename that passes another key joins the two gaps that it leaves, and splits the one that it lands in. The entry is placed in the tree as a new key is, however heavy, until the next rebuild. No other key from the last build gets dearer, and any other key by at most one comparison.
 - A split gap's weight is halved, and the new key gets none of it. If it's odd, the lower gap gets the extra 1.
 - The threshold may be a share of the cost or an amount.
 - A user's order is trusted, and not checked.
