@@ -65,6 +65,7 @@ A `get` or `has` that finds that the interval has been reached fades first, and 
 | `peek(key)`, `comparisons_for(key)` | Give a key's value, or what looking it up would cost, and count nothing. |
 | `insert(key, value, weight)` | Stores a value, and returns the one that it replaces. A new key starts with `weight`, or 1, and the gaps beside it each get half of the gap that it splits. It fails if the total would then be over 2^62, and a negative `weight` panics. |
 | `remove(key)` | Removes a key, and returns its value. Its weight and both of its gaps become one gap. |
+| `rename(from, to)` | Gives the entry whose key is `from` the key `to`, with the same value and weight, and counts nothing. If they're the same key in the map's order, only its spelling changes. It fails with `RenameError.missing` if `from` isn't there, or else with `RenameError.taken` if another entry has `to`, and then changes nothing. |
 | `size()`, `entries()`, `range(low, high)`, `rank(key)` | Read the map in order, and count nothing. |
 | `report()` | Gives the current cost, the cost after a rebuild and the saving, labeled `:exact` or `:approximate`. |
 | `rebuild()` | Rebuilds now, whatever the saving, and returns that report. |

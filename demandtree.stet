@@ -35,6 +35,18 @@ OutOfOrder is Shown {
   }
 }
 
+// Why a rename failed: its old key isn't in the map, or else another entry has its new one.
+pub type RenameError = missing | taken
+
+RenameError is Shown {
+  fn text(self) -> Text {
+    match self {
+      :missing => "the key to rename isn't in the map"
+      :taken => "another entry already has the new key"
+    }
+  }
+}
+
 pub type DemandMap<K: Owned, V: Owned> {
   entries: List<(K, V)>,
   compare: fn(K, K) -> Order,
@@ -212,6 +224,25 @@ pub fn DemandMap.remove(edit self, key: K) -> V? {
   :key(position) = @locate(key) else return none
   @index.remove_key(position)
   @entries.remove(position).1
+}
+
+// Gives the entry whose key is `from` the key `to`. It keeps its value and its weight, and nothing
+// is counted. If the two are the same key in the map's order, this just changes how it's stored.
+pub fn DemandMap.rename(edit self, from: K, take to: K) fails RenameError {
+  :key(position) = @locate(from) else fail :missing
+  new_position = match @locate(to) {
+    :key(holder) => if holder == position { position } else { fail :taken }
+    :gap(gap) => if gap > position { gap - 1 } else { gap }
+  }
+
+  // A key that passes no other keeps its place in the tree, and so stays as cheap to find.
+  if new_position == position {
+    @entries[position].0 = to
+  } else {
+    (_, value) = @entries.remove(position)
+    @entries.insert(new_position, (to, value))
+    @index.move_key(position, new_position)
+  }
 }
 
 // All the entries, in ascending order of key.

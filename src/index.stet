@@ -116,6 +116,16 @@ pub fn Index.remove_key(edit self, key: Size) {
   @balance.remove_key(edit @shape, key)
 }
 
+// Moves a key to another position, with its weight. In the tree, that's a removal and an insert,
+// but it doesn't count toward a review.
+pub fn Index.move_key(edit self, from: Size, to: Size) {
+  require from < @shape.key_count() and to < @shape.key_count()
+
+  @traffic.move_key(from, to)
+  @balance.remove_key(edit @shape, from)
+  _ = @balance.insert_key(edit @shape, to)
+}
+
 pub fn Index.fade(edit self, keep: Percent) -> Weight {
   claim @is_faded_once(old self, keep) and result == old @traffic.total - @traffic.total
 

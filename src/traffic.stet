@@ -77,6 +77,17 @@ pub fn Traffic.remove_key(edit self, key: Size) {
   @weights[slot] += key_weight + gap_after
 }
 
+// Moves a key to another position. Its weight goes with it, so the gaps that it leaves are joined
+// without that, and the gap that it lands in is split.
+pub fn Traffic.move_key(edit self, from: Size, to: Size) {
+  require from < @key_count() and to < @key_count()
+
+  weight = replace(edit @weights[2 * from + 1], 0)
+  @total -= weight
+  @remove_key(from)
+  @insert_key(to, weight)
+}
+
 // Keeps this share of each weight, rounded down, and returns the weight that's dropped.
 pub fn Traffic.fade(edit self, keep: Percent) -> Weight {
   claim is_faded(old @weights, @weights, keep)
