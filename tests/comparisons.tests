@@ -50,3 +50,16 @@ test "an insert, a removal and a range use binary search, however deep their key
   expect map.rank(key) == 14 and map.range(key, key).is_empty()
   expect map.remove(key) == 99
 }
+
+test "a rename uses binary search for both of its keys, however deep they are" {
+  var map = chain()
+  from = Probe { number: 150, may_meet: [80, 120, 140, 150] }
+  to = each(
+    Probe { number: 150, may_meet: [80, 120, 140, 150] },
+    Probe { number: 155, may_meet: [80, 120, 140, 150] },
+    Probe { number: 115, may_meet: [80, 100, 110, 120] },
+  )
+
+  map.rename(from, to)
+  expect map.entries().any(((key, value)) => key.number == to.number and value == 14)
+}

@@ -1,5 +1,5 @@
 // Drives a map through any calls, and after each one checks what every hit and miss would cost.
-import demandtree { DemandMap, Options, Percent, Threshold, Weights }
+import demandtree { DemandMap, Options, Percent, RenameError, Threshold, Weights }
 import random
 
 const key_range = 40
@@ -11,7 +11,14 @@ type Stride = Int where -3 <= it <= 3
 // to either side of its start in turn.
 data Run { start: KeyNumber, stride: Stride, count: KeyNumber, zigzags: Bool }
 
-type Step = insert(Run, u16) | remove(Run) | get(Run) | rebuild | fade(Percent)
+type Step =
+  | insert(Run, u16)
+  | remove(Run)
+  | rename(KeyNumber, Run)
+  | get(Run)
+  | rebuild
+  | fade(Percent)
+
 type Steps = List<Step> where it.size <= 12
 
 // The keys are odd, so the even numbers can probe every gap.
@@ -44,7 +51,7 @@ fn just_built(map: DemandMap<Int, Int>) -> Watched {
 // Makes a call. Unless that rebuilds the map, `check` gets each number's cost before and after.
 fn Watched.call(
   edit self,
-  change: fn(edit DemandMap<Int, Int>) fails demandtree.WeightError,
+  change: fn(edit DemandMap<Int, Int>) fails demandtree.WeightError | RenameError,
   check: fn(Int, Int, Int),
 ) {
   rebuilds = @map.stats().rebuilds
@@ -93,6 +100,35 @@ fn Watched.remove(edit self, key: Int) {
   )
 }
 
+// Renames the key at this position, counting round the map, unless the new one is taken. Only a key
+// that passes another counts as added, or changes what any other key costs.
+fn Watched.rename(edit self, position: Int, to: Int) {
+  keys = @map.entries().map(entry => entry.0)
+  if keys.is_empty() or keys.has(to) { return }
+  from = keys[position % keys.size]
+  passes_another = keys.any(key => min(from, to) < key < max(from, to))
+  was_built = @built_keys.has(from)
+  @built_keys.retain(key => key != from)
+  if passes_another { @added += 1 }
+  built_keys = @built_keys
+  old_cost = @costs[from]
+  stats = @map.stats()
+  @call(
+    map => map.rename(from, to),
+    (number, before, after) => {
+      if number == to {
+        expect passes_another or after == old_cost
+      } else if number != from and keys.has(number) {
+        expect passes_another or after == before
+        expect after <= before + if built_keys.has(number) { 0 } else { 1 }
+      }
+    },
+  )
+
+  expect @map.stats() == stats
+  if was_built and not passes_another { @built_keys.push(to) }
+}
+
 fn run(weights: [u16], steps: [Step], options: Options) {
   keys = weights.first_items(key_range / 4).map(weight => Int(weight))
   entries = List.filled_by(keys.size, i => (8 * i + 1, 0))
@@ -101,6 +137,7 @@ fn run(weights: [u16], steps: [Step], options: Options) {
     match step {
       :insert(keys_run, weight) => for key in keys_run.keys() { watched.insert(key, weight) }
       :remove(keys_run) => for key in keys_run.keys() { watched.remove(key) }
+      :rename(first, keys_run) => for i, key in keys_run.keys() { watched.rename(first + i, key) }
       :get(keys_run) => for key in keys_run.keys() {
         watched.call(map => { _ = map.get(key) }, (_, before, after) => { expect after == before })
       }
@@ -126,7 +163,7 @@ test "however keys come and go, every lookup stays within its limits" (
 
 test "every lookup stays within its limits over a long run" {
   var rng = random.new(each(0..4))
-  steps = List.filled_by(100, _ => {
+  steps = List.filled_by(120, _ => {
     keys = Run {
       start: rng.below(key_range),
       stride: rng.below(7) - 3,
@@ -134,10 +171,11 @@ test "every lookup stays within its limits over a long run" {
       zigzags: rng.below(2) == 0,
     }
 
-    match rng.below(30) {
+    match rng.below(36) {
       0..=1 => Step.rebuild
       2..=3 => :get(keys)
       4..=15 => :remove(keys)
+      16..=21 => :rename(rng.below(key_range), keys)
       else => :insert(keys, u16(rng.below(3)))
     }
   })

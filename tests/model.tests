@@ -1,6 +1,6 @@
 // Compares the package, as a user sees it, with a plain list that's searched from the start.
 import demandtree {
-  DemandMap, FadeInterval, Options, Order, Percent, Threshold, Weights, natural_order,
+  DemandMap, FadeInterval, Options, Order, Percent, RenameError, Threshold, Weights, natural_order,
 }
 import random
 
@@ -11,6 +11,7 @@ type Step =
   | has(KeyNumber)
   | insert(KeyNumber, u8)
   | remove(KeyNumber)
+  | rename(KeyNumber, KeyNumber)
   | range(KeyNumber, KeyNumber)
   | rebuild
   | fade(Percent?)
@@ -158,6 +159,32 @@ fn remove<K: Owned>(edit subject: Subject<K>, edit model: Model, key: Int) {
   model.gap(position) += row.weight + row.gap_after
 }
 
+fn rename<K: Owned>(edit subject: Subject<K>, edit model: Model, from: Int, to: Int) {
+  position = model.rows.find_where(row => row.key == from) else {
+    expect subject.map.rename(subject.key(from), subject.key(to)) fails RenameError.missing
+    return
+  }
+
+  if to != from and model.rows.any(row => row.key == to) {
+    expect subject.map.rename(subject.key(from), subject.key(to)) fails RenameError.taken
+    return
+  }
+
+  stats = subject.map.stats()
+  subject.map.rename(subject.key(from), subject.key(to))
+  expect subject.map.stats() == stats
+
+  var row = Row { ..model.rows.remove(position), key: to, spelling: subject.spelling }
+  new_position = model.rows.count(other => other.key < to)
+  if new_position != position {
+    model.gap(position) += row.gap_after
+    row.gap_after = model.gap(new_position) / 2
+    model.gap(new_position) -= row.gap_after
+  }
+
+  model.rows.insert(new_position, row)
+}
+
 fn Subject.entries_for(self, rows: [Row]) -> List<(K, Int)> {
   rows.map(row => (@spell(row.key, row.spelling), row.value))
 }
@@ -171,6 +198,7 @@ fn run<K: Owned + Copy + Equal>(take subject: Subject<K>, steps: [Step], options
         look_up(edit subject, edit model, 2 * key, options, by_get: step is :get(_))
       :insert(key, weight) => insert(edit subject, edit model, 2 * key, number, weight)
       :remove(key) => remove(edit subject, edit model, 2 * key)
+      :rename(from, to) => rename(edit subject, edit model, 2 * from, 2 * to)
       :range(low, high) => {
         rows = model.rows.filter(row => 2 * low <= row.key < 2 * high)
         expect subject.map.range(subject.key(2 * low), subject.key(2 * high))
@@ -270,15 +298,17 @@ test "a map that fades by itself agrees with a plain list" (
 // Generated lists are too short to fill the map, and so to reach the approximation's sampling.
 fn long_run(seed: Int) -> List<Step> {
   var rng = random.new(seed)
-  List.filled_by(660, _ => {
+  List.filled_by(750, _ => {
     key = KeyNumber(rng.below(60))
-    match rng.below(23) {
+    match rng.below(26) {
       0 => Step.rebuild
       1..=2 => :remove(key)
       3..=9 => :insert(key, u8(rng.below(4)))
       10 => :range(key, KeyNumber(rng.below(60)))
       11 => :has(key)
       12 => :fade(Percent(50 + rng.below(51)))
+      13..=14 => :rename(key, KeyNumber(rng.below(60)))
+      15 => :rename(key, KeyNumber((key + rng.below(3) - 1).floor_mod(60)))
       else => :get(KeyNumber(key * key / 60))
     }
   })
