@@ -1,5 +1,5 @@
 // Runs the package at full size, and prints how long each part takes.
-import demandtree { DemandMap, Options, Weights }
+import demandtree { DemandMap, Options, OutOfOrder, RenameError, WeightError, Weights }
 import random
 
 data Wrong { what: Text }
@@ -8,7 +8,7 @@ fn check(is_right: Bool, what: Str) {
   if not is_right { fail Wrong { what } }
 }
 
-fn timed(what: Str, work: fn() fails Wrong | demandtree.OutOfOrder | demandtree.WeightError) {
+fn timed(what: Str, work: fn() fails Wrong | OutOfOrder | RenameError | WeightError) {
   start = Clock.monotonic()
   work()
   Console.print("{what}: {(Clock.monotonic() - start).ms()} ms")
@@ -87,6 +87,35 @@ fn fade_a_million_keys() {
   }
 }
 
+fn rename_among_a_million_keys() {
+  count = 1_000_000
+  var map = DemandMap.of(even_keys(count), skewed(count))
+  before = copy map
+  timed("{count} renames that pass no other key", () => {
+    for i in 0..count { map.rename(2 * i, 2 * i + 1) }
+  })
+
+  var built_height = 0
+  for key in -1..2 * count {
+    check(map.comparisons_for(key + 1) == before.comparisons_for(key), "the tree stays as it is")
+    built_height = max(built_height, before.comparisons_for(key))
+  }
+
+  moved = 255
+  timed("{moved} renames from the front to the back", () => {
+    for i in 0..moved { map.rename(2 * i + 1, 2 * (count + i)) }
+  })
+
+  weights = skewed(count).keys else panic("the keys have weights")
+  check(map.weights().keys == copy weights[moved..] + weights[..moved], "weights follow their keys")
+  check(map.stats() == before.stats(), "a rename counts nothing")
+  for i in 0..moved {
+    key = 2 * (count + i)
+    check(map.peek(key) == i, "values follow their keys")
+    check(map.comparisons_for(key) <= built_height + 2 * moved.bit_width(), "renames form no chain")
+  }
+}
+
 fn insert_in_order(count: Size, options: Options) {
   var map = DemandMap.of(even_keys(0), options: options)
   timed("{count} inserts in order, with the threshold {options.rebuild_above}", () => {
@@ -109,6 +138,7 @@ fn main() {
   compare_methods(2000)
   serve_a_million_keys()
   fade_a_million_keys()
+  rename_among_a_million_keys()
   insert_in_order(100_000, Options {})
   insert_in_order(1_000_000, Options { rebuild_above: :manual })
 }
