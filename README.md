@@ -106,6 +106,8 @@ Load many entries with `of`, since each insert shifts the entries after it. Keys
 
 **Fading.** A fade takes each weight w to ⌊w × percentage / 100⌋. `fade` returns what it dropped, and adds that and one fade to `stats()`. It changes no entry and no lookup's comparisons, and leaves alone the rest of `stats()`, the limit on a lookup and the count toward the next review. It never makes a key or a gap heavier, or puts a lighter one ahead of a heavier one. `get` and `has` fade once, by `fade_keep`, just when the lookups since the last fade have reached `fade_every`, and any review then judges the faded weights. No other call fades by itself, or counts toward a fade.
 
+**Renaming.** After a rename, the new key is stored as you gave it, with the value and the weight that the old one had. The old key is gone, unless it's the same key, and every other entry keeps its key, its value and its weight. It fails just as the table says, with that error, and then changes nothing. It leaves alone `stats()`, the total weight and the counts toward the next review and fade. If it passes no other key, only the stored key changes. Otherwise it joins the two gaps that it leaves, and splits the one that it lands in.
+
 **All weight is accounted for.** After any calls, the total weight plus the faded weight equals the weights that the map started with, plus those of the keys added since, plus the hits and misses.
 
 **The limit on a lookup.** No hit or miss takes more than D + 2 × ⌈log₂(m + 1)⌉ comparisons, after any calls, and with any weights and options.
@@ -119,7 +121,7 @@ Load many entries with `of`, since each insert shifts the entries after it. Keys
 ### Where the proofs stop
 - They're about calls that return. Indexes and overflow that aren't proved safe are checked at run time.
 - The tree and its weights never see a key, so their proofs hold for every map. The map around them is proved for Int keys, for Text keys in their natural order or ignoring case, and for ids that are compared by any table of answers, all with Int values (proved.stet). Such a table can mimic any order of any type, but that last step is an argument, and not a proof.
-- What's said of order, of finding the right key or gap, and of what an insert or a removal does to another key, needs a total order. That's proved of those Int and Text orders and of the one for F64s above, and nothing checks it of yours.
+- What's said of order, of finding the right key or gap, of what a rename does to each key, and of what an insert or a removal does to another key, needs a total order. That's proved of those Int and Text orders and of the one for F64s above, and nothing checks it of yours.
 
 ## What's only tested
 - How close the approximation comes. It's within 1% of the lowest cost on 2,000 skewed keys, and within one comparison a lookup on generated weights. With one popular key or gap anywhere among 200 light keys, it's within 1%, and reaches that place in the fewest comparisons.
@@ -127,7 +129,7 @@ Load many entries with `of`, since each insert shifts the entries after it. Keys
 - That a removal makes no miss dearer, except in the gap that it leaves. There it costs at most what the dearer of the two old gaps did.
 - The defaults of 5%, of 2,000 keys, of a new key's weight and of the two options for fading.
 - That a map that fades follows its traffic, as in the example above.
-- Which error a refusal gives, and its message.
-- That a lookup compares your key only with those on its path, and that `insert`, `remove`, `range` and `rank` use binary search.
+- Which error a build or an insert gives when it refuses, and every error's message.
+- That a lookup compares your key only with those on its path, and that `insert`, `remove`, `rename`, `range` and `rank` use binary search.
 
 The tests also compare the exact build with every tree on up to six keys, and the map with a plain list, for Ints in both directions, Texts with and without case, and pairs. They check the cost of every hit and miss after each of many generated calls. One script checks that the natural order refuses floats, and one that options out of range are refused. Another runs a million keys, and prints its times but doesn't check them.

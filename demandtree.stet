@@ -5,10 +5,11 @@ pub module
 
 import ./src/exact { is_cheapest }
 import ./src/index { Index, is_counted }
+import ./src/limit { key_after_move }
 import ./src/order
 import ./src/policy
 import ./src/shape { Search, Shape, depth, every_depth_is_within_limit, without_key }
-import ./src/traffic { Place, is_joined, is_split }
+import ./src/traffic { Place, is_joined, is_moved, is_split }
 import ./src/weights {
   are_valid, from_traffic, is_as_given, max_total_weight, to_traffic, total_of,
 }
@@ -229,6 +230,20 @@ pub fn DemandMap.remove(edit self, key: K) -> V? {
 // Gives the entry whose key is `from` the key `to`. It keeps its value and its weight, and nothing
 // is counted. If the two are the same key in the map's order, this just changes how it's stored.
 pub fn DemandMap.rename(edit self, from: K, take to: K) fails RenameError {
+  claim if fails { identical(self, old self) }
+  claim @stats() == (old self).stats() and @total_weight() == (old self).total_weight()
+  claim @index.comparisons_since_review == old @index.comparisons_since_review
+  claim match ((old self).locate(from), (old self).locate(old to)) {
+    (:gap(_), _) => fails RenameError.missing
+    (:key(i), :key(j)) => if i == j {
+      succeeds and @is_renamed(old self, i, i, old to)
+    } else {
+      fails RenameError.taken
+    }
+    (:key(i), :gap(j)) =>
+      succeeds and @is_renamed(old self, i, if i < j { j - 1 } else { j }, old to)
+  }
+
   :key(position) = @locate(from) else fail :missing
   new_position = match @locate(to) {
     :key(holder) => if holder == position { position } else { fail :taken }
@@ -344,6 +359,12 @@ pub spec fn DemandMap.has_natural_order<K: Owned + Ordered, V: Owned>(self) -> B
 
 pub spec fn DemandMap.is_same_key(self, a: K, b: K) -> Bool { @compare(a, b) == :equal }
 
+// A key's weight, or none if it isn't in the map.
+pub spec fn DemandMap.weight_of(self, key: K) -> Int? {
+  :key(position) = @locate(key) else return none
+  @index.traffic.weights[2 * position + 1]
+}
+
 // Whether a key is in the tree of the last build. Each one that's been there since then is.
 pub spec fn DemandMap.has_built_key(self, key: K) -> Bool {
   @search(key).place is :key(position) and @index.balance.is_built(position)
@@ -416,6 +437,25 @@ pub spec fn DemandMap.has_followed_policy(self, before: DemandMap<K, V>, key: K)
     and @index.is_kept_or_justified(before.index, nodes)
     and @index.is_reviewed_on_time(before.index, nodes, before.comparisons_for(key))
     and (@index.is_rebuilt_since(before.index) or @index.balance == before.index.balance)
+}
+
+// Whether the entry at position `from` is now at `to`, with this key, and the others are as they
+// were. If it hasn't moved, nothing else has changed. If it has, it counts toward the limit.
+spec fn DemandMap.is_renamed(self, before: DemandMap<K, V>, from: Int, to: Int, key: K) -> Bool {
+  if not (0 <= from < before.entries.size and 0 <= to < before.entries.size) { return false }
+  if @entries.size != before.entries.size { return false }
+  are_others_kept = every i, entry in before.entries {
+    i == from or identical(@entries[key_after_move(i, from, to)], entry)
+  }
+
+  are_others_kept
+    and identical(@entries[to], (key, before.entries[from].1))
+    and if from == to {
+      @index == before.index
+    } else {
+      is_moved(before.index.traffic.weights, @index.traffic.weights, from, to)
+        and @index.balance.has_one_more_added(before.index.balance)
+    }
 }
 
 spec fn is_total_order<K: Owned>(compare: fn(K, K) -> Order) -> Bool {

@@ -1,6 +1,6 @@
 // Laws about several calls, in a user's terms. This file is only here for its proofs.
 
-import ./demandtree { DemandMap, Order, Percent, Weight, natural_order }
+import ./demandtree { DemandMap, Order, Percent, RenameError, Weight, natural_order }
 import ./src/shape { Shape }
 
 // A lookup is counted once. Neither that nor any rebuild that follows changes what the map holds.
@@ -64,6 +64,43 @@ pub fn remove_then_peek<K: Owned + Copy>(edit map: DemandMap<K, Int>, key: K, ot
   }
 
   _ = map.remove(key)
+}
+
+// A rename fails just if its old key is missing, or else its new one is another entry's. Otherwise
+// the value and the weight go from the one to the other.
+pub fn rename_then_peek<K: Owned + Copy>(edit map: DemandMap<K, Int>, from: K, to: K) {
+  spec is_ordered = (old map).has_total_order()
+  spec is_same_key = (old map).is_same_key(from, to)
+
+  claim if is_ordered {
+    if (old map).peek(from) is none {
+      fails RenameError.missing
+    } else if (old map).peek(to) is not none and not is_same_key {
+      fails RenameError.taken
+    } else {
+      succeeds
+    }
+  }
+
+  claim if is_ordered and succeeds {
+    map.peek(to) == (old map).peek(from) and map.weight_of(to) == (old map).weight_of(from)
+  }
+
+  claim if is_ordered and succeeds and not is_same_key { map.peek(from) is none }
+
+  map.rename(from, to)
+}
+
+// Every other key keeps its value and its weight, or is still missing.
+pub fn rename_keeps_others<K: Owned + Copy>(edit map: DemandMap<K, Int>, from: K, to: K, other: K) {
+  spec is_other = (old map).has_total_order()
+    and not (old map).is_same_key(from, other)
+    and not (old map).is_same_key(to, other)
+
+  claim if is_other { map.peek(other) == (old map).peek(other) }
+  claim if is_other { map.weight_of(other) == (old map).weight_of(other) }
+
+  map.rename(from, to)
 }
 
 // Short of a rebuild, an insert adds at most one comparison to any hit or miss, and none for a key
@@ -202,4 +239,6 @@ fn reach_every_claim<K: Owned + Copy>(take map: DemandMap<K, Int>, key: K) {
   insert_spares_others(edit map, key, 1, key)
   removal_spares_others(edit map, key, key)
   fade_spares_lookups(edit map, none, key)
+  rename_then_peek(edit map, key, key)
+  rename_keeps_others(edit map, key, key, key)
 }

@@ -6,7 +6,7 @@ import ./cost { Cost, cost_of, weighted_depth }
 import ./exact { is_cheapest }
 import ./policy { Method, Options, calls_for_fade, calls_for_review, saves_enough }
 import ./shape { Balance, Search, Shape, depth, without_key }
-import ./traffic { Percent, Place, Traffic, Weight, faded, is_faded, is_joined, is_split }
+import ./traffic { Percent, Place, Traffic, Weight, faded, is_faded, is_joined, is_moved, is_split }
 
 // What has happened since the map was made. Weights that the user supplied aren't lookups.
 pub data Stats {
@@ -120,6 +120,10 @@ pub fn Index.remove_key(edit self, key: Size) {
 // but it doesn't count toward a review.
 pub fn Index.move_key(edit self, from: Size, to: Size) {
   require from < @shape.key_count() and to < @shape.key_count()
+  claim is_moved(old @traffic.weights, @traffic.weights, from, to)
+  claim @traffic.total == old @traffic.total and @stats == old @stats
+  claim @comparisons_since_review == old @comparisons_since_review
+  claim @balance.has_one_more_added(old @balance)
 
   @traffic.move_key(from, to)
   @balance.remove_key(edit @shape, from)

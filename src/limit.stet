@@ -49,3 +49,7 @@ pub spec fn key_after_insert(key: Int, gap: Int) -> Int {
 pub spec fn key_after_removal(key: Int, removed: Int) -> Int {
   if key < removed { key } else { key - 1 }
 }
+
+pub spec fn key_after_move(key: Int, from: Int, to: Int) -> Int {
+  if key == from { to } else { key_after_insert(key_after_removal(key, from), to) }
+}

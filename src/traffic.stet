@@ -81,6 +81,8 @@ pub fn Traffic.remove_key(edit self, key: Size) {
 // without that, and the gap that it lands in is split.
 pub fn Traffic.move_key(edit self, from: Size, to: Size) {
   require from < @key_count() and to < @key_count()
+  claim is_moved(old @weights, @weights, from, to)
+  claim @total == old @total
 
   weight = replace(edit @weights[2 * from + 1], 0)
   @total -= weight
@@ -157,6 +159,14 @@ pub spec fn is_joined(before: [Int], after: [Int], key: Int) -> Bool {
   0 <= slot < before.size - 2
     and after
       == before[..slot] + [before[slot] + before[slot + 1] + before[slot + 2]] + before[slot + 3..]
+}
+
+// Whether a key's two gaps became one, and its weight went to a new key that split gap `to`.
+pub spec fn is_moved(before: [Int], after: [Int], from: Int, to: Int) -> Bool {
+  slot = 2 * from
+  if not (0 <= slot < before.size - 2) { return false }
+  without_key = before[..slot] + [before[slot] + before[slot + 2]] + before[slot + 3..]
+  is_split(without_key, after, to, before[slot + 1])
 }
 
 // Whether each weight was cut to this percentage of itself.
