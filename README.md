@@ -112,7 +112,7 @@ Load many entries with `of`, since each insert shifts the entries after it. Keys
 
 **The limit on a lookup.** No hit or miss takes more than D + 2 × ⌈log₂(m + 1)⌉ comparisons, after any calls, and with any weights and options.
 
-**Placing and removing keys.** Short of a rebuild, an insert adds at most one comparison to any hit or miss, adds none for a key that's been there since the last build or rebuild, and leaves `stats()` alone. A removal makes no other key in the map dearer to find.
+**Placing and removing keys.** Short of a rebuild, an insert adds at most one comparison to any hit or miss, adds none for a key that's been there since the last build or rebuild, and leaves `stats()` alone. A removal makes no other key in the map dearer to find. A rename adds at most one comparison for any other key in the map, and none for one that's been in its place since the last build or rebuild.
 
 **Savings.** The costs in a report are those of the real trees. A rebuild saves just what was reported, and never raises the cost.
 

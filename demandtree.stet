@@ -454,7 +454,7 @@ spec fn DemandMap.is_renamed(self, before: DemandMap<K, V>, from: Int, to: Int, 
       @index == before.index
     } else {
       is_moved(before.index.traffic.weights, @index.traffic.weights, from, to)
-        and @index.balance.has_one_more_added(before.index.balance)
+        and @index.is_relinked(before.index, from, to)
     }
 }
 

@@ -138,6 +138,27 @@ pub fn removal_spares_others<K: Owned + Copy>(edit map: DemandMap<K, Int>, key: 
   _ = map.remove(key)
 }
 
+// A rename adds at most one comparison for any other key in the map, and none for one from the last
+// build.
+pub fn rename_spares_others<K: Owned + Copy>(
+  edit map: DemandMap<K, Int>,
+  from: K,
+  to: K,
+  other: K,
+) {
+  spec is_other = (old map).has_total_order() and not (old map).is_same_key(from, other)
+
+  claim if is_other and (old map).peek(other) is not none {
+    map.comparisons_for(other) <= (old map).comparisons_for(other) + 1
+  }
+
+  claim if is_other and (old map).has_built_key(other) {
+    map.has_built_key(other) and map.comparisons_for(other) <= (old map).comparisons_for(other)
+  }
+
+  map.rename(from, to)
+}
+
 // A fade changes no entry, and no lookup's answer or comparisons.
 pub fn fade_spares_lookups<K: Owned + Copy>(edit map: DemandMap<K, Int>, keep: Percent?, key: K) {
   claim identical(map.entries(), (old map).entries()) and map.peek(key) == (old map).peek(key)
@@ -241,4 +262,5 @@ fn reach_every_claim<K: Owned + Copy>(take map: DemandMap<K, Int>, key: K) {
   fade_spares_lookups(edit map, none, key)
   rename_then_peek(edit map, key, key)
   rename_keeps_others(edit map, key, key, key)
+  rename_spares_others(edit map, key, key, key)
 }

@@ -4,6 +4,7 @@
 import ./approximate
 import ./cost { Cost, cost_of, weighted_depth }
 import ./exact { is_cheapest }
+import ./limit { key_after_move }
 import ./policy { Method, Options, calls_for_fade, calls_for_review, saves_enough }
 import ./shape { Balance, Search, Shape, depth, without_key }
 import ./traffic { Percent, Place, Traffic, Weight, faded, is_faded, is_joined, is_moved, is_split }
@@ -123,7 +124,7 @@ pub fn Index.move_key(edit self, from: Size, to: Size) {
   claim is_moved(old @traffic.weights, @traffic.weights, from, to)
   claim @traffic.total == old @traffic.total and @stats == old @stats
   claim @comparisons_since_review == old @comparisons_since_review
-  claim @balance.has_one_more_added(old @balance)
+  claim @is_relinked(old self, from, to)
 
   @traffic.move_key(from, to)
   @balance.remove_key(edit @shape, from)
@@ -278,6 +279,21 @@ pub spec fn Index.is_placed(self, before: Index, gap: Int) -> Bool {
 pub spec fn Index.is_unlinked(self, before: Index, key: Int) -> Bool {
   @balance.history == before.balance.history
     and @balance.has_only_lifted(@shape.nodes, before.balance, before.shape.nodes, key)
+}
+
+// Whether moving this key was counted toward the limit, has made no other built key dearer, and has
+// added at most one comparison for the rest.
+pub spec fn Index.is_relinked(self, before: Index, from: Int, to: Int) -> Bool {
+  @balance.has_one_more_added(before.balance) and every key in 0..before.shape.nodes.size {
+    moved = key_after_move(key, from, to)
+    added = depth(@shape.nodes, 2 * moved + 1) - depth(before.shape.nodes, 2 * key + 1)
+    key == from
+      or if before.balance.is_built(key) {
+        @balance.is_built(moved) and added <= 0
+      } else {
+        added <= 1
+      }
+  }
 }
 
 // Whether one fade has kept this share of each weight, has been counted with what it dropped, and
