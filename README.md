@@ -89,11 +89,14 @@ A percentage is a whole number from 0 to 100. The compiler refuses a literal tha
 | An exact build | n², in time and memory | 45 ms and 32 MB for 2,000 keys |
 | An approximate build | About n | 0.5 s for a million keys |
 | An insert or a removal | n, with log n comparisons | 2 ms at the front of a million keys |
+| A rename | log n if it passes no other key, and otherwise n, with log n comparisons | 2 ms from the front of a million keys to the back |
 | A fade | n, with no comparisons | 5 ms for a million keys |
 
 A report or a review takes about as long as a build, and a review runs inside the `get`, `has` or `insert` that makes it due. If that pause matters, choose `:manual`, and call `rebuild` when it suits you.
 
 Load many entries with `of`, since each insert shifts the entries after it. Keys may arrive in any order, though: those that are added between two keys of the last build are kept balanced there, with no rebuild. So with any weights and options, no hit or miss takes more than D + 2 × ⌈log₂(m + 1)⌉ comparisons. D is the most that any lookup took just after the last build or rebuild, and m counts the keys added since, including any that were removed again. After 2,000 inserts in order into an empty map, the dearest lookup takes 11.
+
+A renamed key that passes no other key keeps its place in the tree. One that does pass another is placed as a new key is, and counts toward m. It keeps its weight, so the next rebuild can lift it again, but until then even a popular key may be dearer to find than it was. To lift it at once, call `rebuild`.
 
 ## What's proved
 **Building.** `of` and `ordered_by` refuse just the inputs that the table lists. Otherwise the map has your entries, weights and options, and no later call changes its options or its order.
