@@ -113,7 +113,7 @@ A renamed key that passes no other key keeps its place in the tree. One that doe
 
 **All weight is accounted for.** After any calls, the total weight plus the faded weight equals the weights that the map started with, plus those of the keys added since, plus the hits and misses.
 
-**The limit on a lookup.** No hit or miss takes more than D + 2 × ⌈log₂(m + 1)⌉ comparisons, after any calls, and with any weights and options.
+**The limit on a lookup.** No hit or miss takes more than D + 2 × ⌈log₂(m + 1)⌉ comparisons, after any calls, and with any weights and options. Each rename that passes another key counts toward m.
 
 **Placing and removing keys.** Short of a rebuild, an insert adds at most one comparison to any hit or miss, adds none for a key that's been there since the last build or rebuild, and leaves `stats()` alone. A removal makes no other key in the map dearer to find. A rename adds at most one comparison for any other key in the map, and none for one that's been in its place since the last build or rebuild.
 
