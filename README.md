@@ -107,24 +107,41 @@ A renamed key that passes no other key keeps its place in the tree. One that doe
 
 **Counting.** After any fade that's due, `get` and `has` add 1 to the key that you asked for, or to the gap that it falls in, and to no other. They search the tree once, and add one hit or one miss to `stats()`, with that search's comparisons. Inserting or removing a key shares out weights as the table says, and loses none.
 
-**Fading.** A fade takes each weight w to ⌊w × percentage / 100⌋. `fade` returns what it dropped, and adds that and one fade to `stats()`. It changes no entry and no lookup's comparisons, and leaves alone the rest of `stats()`, the limit on a lookup and the count toward the next review. It never makes a key or a gap heavier, or puts a lighter one ahead of a heavier one. `get` and `has` fade once, by `fade_keep`, just when the lookups since the last fade have reached `fade_every`, and any review then judges the faded weights. No other call fades by itself, or counts toward a fade.
+**Fading.**
+- A fade takes each weight w to ⌊w × percentage / 100⌋. So it never makes a key or a gap heavier, or puts a lighter one ahead of a heavier one.
+- `fade` returns the weight that it dropped, and `stats()` counts that weight and the fade.
+- A fade leaves alone the entries, every lookup's comparisons, the rest of `stats()`, the limit on a lookup and the count toward the next review.
+- `get` and `has` fade once, by `fade_keep`, just when the lookups since the last fade have reached `fade_every`. Any review then judges the faded weights. No other call fades by itself, or counts toward a fade.
 
-**Renaming.** After a rename, the new key is stored as you gave it, with the value and the weight that the old one had. The old key is gone, unless it's the same key, and every other entry keeps its key, its value and its weight. It fails just as the table says, with that error, and then changes nothing. It leaves alone `stats()`, the total weight and the counts toward the next review and fade. If it passes no other key, only the stored key changes. Otherwise it joins the two gaps that it leaves, and splits the one that it lands in.
+**Renaming.**
+- The new key is stored as you gave it, with the value and the weight that the old one had. The old key is gone, unless it's the same key. Every other entry keeps its key, its value and its weight.
+- A rename fails just when the table of calls says, with that error, and then changes nothing.
+- It leaves alone `stats()`, the total weight and the counts toward the next review and fade.
+- If the entry keeps its position in key order, only its stored key changes. If not, it's a *moved* key: the two gaps that it leaves are joined, and the one that it lands in is split.
 
 **All weight is accounted for.** After any calls, the total weight plus the faded weight equals the weights that the map started with, plus those of the keys added since, plus the hits and misses.
 
-**The limit on a lookup.** No hit or miss takes more than D + 2 × ⌈log₂(m + 1)⌉ comparisons, after any calls, and with any weights and options. Each rename that passes another key counts toward m.
+**The limit on a lookup.** No hit or miss takes more than D + 2 × ⌈log₂(m + 1)⌉ comparisons, after any calls, and with any weights and options. D is the most that any lookup took just after the last build or rebuild, and m counts the keys added or moved since. D itself can be large, as "Where the proofs stop" says.
 
-**Placing and removing keys.** Short of a rebuild, an insert adds at most one comparison to any hit or miss, adds none for a key that's been there since the last build or rebuild, and leaves `stats()` alone. A removal makes no other key in the map dearer to find. A rename adds at most one comparison for any other key in the map, and none for one that's been in its place since the last build or rebuild.
+**What a change costs other lookups.**
+- Unless it starts a rebuild, an insert adds at most one comparison to any hit or miss, and leaves `stats()` alone.
+- A rename adds at most one comparison to finding any other key in the map.
+- Short of a rebuild, neither adds any for a key that's been there, unmoved, since the last build or rebuild.
+- A removal makes no other key in the map dearer to find.
 
-**Savings.** The costs in a report are those of the real trees. A rebuild saves just what was reported, and never raises the cost.
+**Savings.** The costs in a report are those of the real trees. A rebuild saves just what was reported, and never raises the cost for the current weights.
 
-**Automatic rebuilds.** `get`, `has` and `insert` rebuild only if the saving exceeds your threshold, and `remove` never does. A review falls due as `review_every` says, rebuilds whenever it finds such a saving, and starts the count again either way. A new key's depth counts toward it once the key is placed, and the review judges that tree. `rebuild` restarts that count too, and removing a key or replacing a value by `insert` leaves it alone.
+**Automatic rebuilds.**
+- `get`, `has` and `insert` rebuild only if the saving exceeds your threshold. `remove`, `rename` and `fade` never do.
+- A review falls due as `review_every` says. It rebuilds whenever the reported saving exceeds your threshold. Each review starts the count toward the next one again, and so does `rebuild`.
+- An insert places its new key before any review, and adds the comparisons that finding it would take to that count. Removing a key or replacing a value leaves the count alone.
 
 ### Where the proofs stop
-- They're about calls that return. Indexes and overflow that aren't proved safe are checked at run time.
-- The tree and its weights never see a key, so their proofs hold for every map. The map around them is proved for Int keys, for Text keys in their natural order or ignoring case, and for ids that are compared by any table of answers, all with Int values (proved.stet). Such a table can mimic any order of any type, but that last step is an argument, and not a proof.
-- What's said of order, of finding the right key or gap, of what a rename does to each key, and of what an insert or a removal does to another key, needs a total order. That's proved of those Int and Text orders and of the one for F64s above, and nothing checks it of yours.
+- Above `exact_limit`, nothing proves that a tree is cheap or shallow, or that D is small. A rebuild there keeps the current tree if the approximation would cost more, and D then starts again from that tree. So calling `rebuild` between inserts can leave a chain: one lookup among 2,400 keys took 414 comparisons (REVIEWS.md).
+- A moved key can get dearer to find, and so can a miss beside a key that was moved or removed. Only the limit on a lookup is proved of those.
+- The proofs are about calls that return. Indexes and overflow that aren't proved safe are checked at run time.
+- The tree and its weights never see a key, so their proofs hold for every map. The map around them is proved for Int keys, for Text keys in their natural order or ignoring ASCII case, and for ids that are compared by any table of answers, all with Int values (proved.stet). Such a table can mimic any order of any type, but that last step is an argument, and not a proof.
+- What's said of order, of finding the right key or gap, and of what a call does to each key needs a total order. Those Int and Text orders are proved total, and so is the one for F64s above. Nothing checks yours.
 
 ## What's only tested
 - How close the approximation comes. It's within 1% of the lowest cost on 2,000 skewed keys, and within one comparison a lookup on generated weights. With one popular key or gap anywhere among 200 light keys, it's within 1%, and reaches that place in the fewest comparisons.

@@ -41,4 +41,4 @@ All of it ran in a separate program that added the package.
 - Empty and non-ASCII keys, the least and greatest Ints, NaNs and both zeros, optional values, extreme options, and both examples in README.md.
 
 ### What's called proved
-No claim limits how deep an approximate build goes, or D. In a scratch copy whose approximation makes a chain of all but 32 keys, all 235 claims were still proved. Nor does a claim stop a moved key, or a miss beside a removed or renamed one, from getting dearer within that limit. README.md needs to say both.
+No claim limits how deep an approximate build goes, or D. In a scratch copy whose approximation makes a chain of all but 32 keys, all 235 claims were still proved. Nor does a claim stop a moved key, or a miss beside a removed or renamed one, from getting dearer within that limit. README.md now says both.
