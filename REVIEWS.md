@@ -42,3 +42,40 @@ All of it ran in a separate program that added the package.
 
 ### What's called proved
 No claim limits how deep an approximate build goes, or D. In a scratch copy whose approximation makes a chain of all but 32 keys, all 235 claims were still proved. Nor does a claim stop a moved key, or a miss beside a removed or renamed one, from getting dearer within that limit. README.md now says both.
+
+## 2027-01-08, a second review, at 6c0d5c4
+I looked where the first didn't, mostly at shipping a program that imports the package. I found one bug. I saw no wrong value, lost entry, lost weight or panic. The code hasn't changed since the first review, so its two bugs are still open.
+
+### The bug
+**A program whose order does ordinary arithmetic on its keys can't be released, if it calls `insert` or `rename`.**
+- Input: in a new project, add the package as README.md says, and run `stet release` on this program.
+
+  ```stet
+  import local/demandtree { DemandMap, Order, natural_order }
+
+  fn descending(a: Int, b: Int) -> Order { natural_order(-a, -b) }
+
+  fn main() {
+    var map = DemandMap<Int, Int>.ordered_by(descending, [(3, 0), (1, 0)])
+    _ = map.insert(2, 0)
+    Console.print("{map.entries()}")
+  }
+  ```
+
+- Right answer: a release. SPEC.md asks for a package that other programs import, and README.md asks only that an order be total. NOTES.md says that a user's order is trusted, and not checked. The program states no claim, and `stet run` rightly prints `[(3, 0), (2, 0), (1, 0)]`.
+- What it did: `release: FAILED: the claim at deps/local.demandtree/demandtree.stet:283 isn't proved`, which is the package's own claim on `rank`. `stet prove` fails too, even with `--thorough`. The message doesn't name `descending`, and `stet check` and `stet build` pass, so the user may not find out until they ship.
+- These orders fail too: by `a.abs()`, by the sign of `a - b`, by an area `a.w * a.h`, by a position in a list `ranks[a]`, and fractions by `a.n * b.d` against `b.n * a.d`. The last fails at line 293.
+- The program releases with `natural_order(b, a)` or `natural_order(-i128(a), -i128(b))`. It also releases with `has`, `remove`, `rank`, `range` or `rebuild` in place of the insert, but not with `rename`.
+
+### For the owner to decide
+Both follow README.md and NOTES.md.
+- **Removed keys can make up nearly all of a reported saving.** I kept the latest 1,000 ids through 200,000 inserts and removals, with ten lookups of random ids among them after each. The first gap then held 99.7% of the weight, though no lookup had ever missed, and `report()` offered to save 85%. The 21 automatic rebuilds left a lookup at 9.7 comparisons on average, against 9.4 with `:manual`.
+- **A gentle fade isn't gentle on small weights.** Rounding down takes 1 from every weight from 1 to 100, so `fade(99)` on a new map with the default weights drops all of its weight. With `:lookups(100)` on 1,000 keys, a `fade_keep` of 99 gave just the same stats as one of 90, over five million lookups.
+
+### What I tried, with no fault
+- Releasing programs whose keys are Texts, tuples, lists, bytes, Decimals, records, Moments, Chars or u64s, with values that include floats, lists, Maps and optionals. Orders that ignore Unicode case, parse numbers or versions, or loop over a list release too. So do README.md's first example, a caller under `must only panic explicitly`, and one with a claim of its own about the map.
+- `stet release` of the package, `stet prove deps` in a caller, and the package's tests as JavaScript.
+- Keys and values that can't be copied. Values of a million items, and a table of that size bound into the order, made no call much slower.
+- Eight tasks that share one map, with 640,000 calls among them. The hits, misses, fades and weight all added up. A copy of a map is untouched by changes to the original.
+- Memory: 300 exact rebuilds of 2,000 keys peaked at 38 MB. An exact build of 8,000 keys took 0.7 s and 522 MB, which is the n² that README.md gives.
+- A search of 240,000 sets of weights on 70 keys for the worst approximation. It was 5.3% above the lowest cost, or 0.16 comparisons a lookup. With equal weights, on six sizes from 2,001 to 1,048,575 keys, it costs just what a balanced tree does.
