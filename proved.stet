@@ -242,8 +242,30 @@ pub fn float_order_is_total(entries: List<(F64, Int)>) -> DemandMap<F64, Int> {
 
 fn float_order(a: F64, b: F64) -> Order { natural_order(a.ordered_bits(), b.ordered_bits()) }
 
+// A user's release may prove the methods' claims again with their own order, which could panic on
+// keys that they never use. So could these two. No release needs the laws above.
+pub data Fraction { top: Int, bottom: Int }
+pub data Listed { position: Int }
+
+fn by_value(a: Fraction, b: Fraction) -> Order { natural_order(a.top * b.bottom, b.top * a.bottom) }
+
+fn by_item(a: Listed, b: Listed, items: List<Int>) -> Order {
+  natural_order(items[a.position] - items[b.position], 0)
+}
+
+pub fn with_fractions(entries: List<(Fraction, Int)>, key: Fraction) {
+  var map = DemandMap<Fraction, Int>.ordered_by(by_value, entries)
+  call_every_method(edit map, key)
+}
+
+pub fn with_listed_keys(items: List<Int>, entries: List<(Listed, Int)>, key: Listed) {
+  var map = DemandMap<Listed, Int>.ordered_by(by_item(_, _, items), entries)
+  call_every_method(edit map, key)
+}
+
 // Each claim is proved for all arguments, so it doesn't matter which these calls pass.
-fn reach_every_claim<K: Owned + Copy>(take map: DemandMap<K, Int>, key: K) {
+fn call_every_method<K: Owned + Copy>(edit map: DemandMap<K, Int>, key: K) {
+  _ = map.get(key)
   _ = map.has(key)
   _ = map.peek(key)
   _ = map.comparisons_for(key)
@@ -252,6 +274,13 @@ fn reach_every_claim<K: Owned + Copy>(take map: DemandMap<K, Int>, key: K) {
   _ = map.rebuild()
   _ = map.weights()
   _ = map.fade()
+  _ = map.insert(key, 0)
+  map.rename(key, key)
+  _ = map.remove(key)
+}
+
+fn reach_every_claim<K: Owned + Copy>(take map: DemandMap<K, Int>, key: K) {
+  call_every_method(edit map, key)
   _ = get_is_peek(edit map, key)
   get_is_counted(edit map, key)
   edit_then_peek(edit map, key, 0, key)

@@ -14,7 +14,8 @@ stet new "$work/empty" tool empty
 # Chooses the type of key, how `a` is compared with `b`, and the two keys that the map starts with.
 given() { key=$1 order=$2 first=$3 second=$4; }
 
-# Checks that a program which makes these calls is released, and then prints these keys.
+# Checks that a program which makes these calls is released, and then prints these keys. A third
+# argument is more code for it.
 expect() {
   project=$(mktemp -d "$work/programXXXXXX")
   cp -R "$work/empty/." "$project"
@@ -30,6 +31,8 @@ fn main() {
   $1
   Console.print("{map.entries().map(entry => entry.0)}")
 }
+
+${3:-}
 STET
   if found=$(cd "$project" && stet release 2>&1); then found=$("$project/out/main"); fi
   if [ "$found" != "$2" ]; then
@@ -61,10 +64,22 @@ _ = map.insert($1, 0)
 STET
 }
 
+# Prints a function with a claim of the program's own, whose proof needs the map's claims.
+claimed_add() {
+  cat <<STET
+fn add(edit map: DemandMap<$key, Int>, key: $key) {
+  claim map.size() >= (old map).size()
+
+  _ = map.insert(key, 0)
+}
+STET
+}
+
 given Int 'natural_order(-a, -b)' 3 1
 expect '_ = map.insert(2, 0)' '[3, 2, 1]'
 expect 'map.rename(1, 4)' '[4, 3]'
 expect "$(every_call 2 4)" '[4, 2]'
+expect "$(every_call 2 4); add(edit map, 0)" '[4, 2, 0]' "$(claimed_add)"
 
 given Int 'natural_order(a.abs(), b.abs())' 1 -3
 expect '_ = map.insert(-2, 0)' '[1, -2, -3]'
@@ -74,7 +89,9 @@ expect '_ = map.insert(2, 0)' '[1, 2, 3]'
 
 given Int 'natural_order(ranks[a], ranks[b])' 1 0
 expect '_ = map.insert(2, 0)' '[1, 2, 0]'
+expect 'add(edit map, 2)' '[1, 2, 0]' "$(claimed_add)"
 
 given '(Int, Int)' 'natural_order(a.0 * b.1, b.0 * a.1)' '(1, 3)' '(3, 4)'
 expect '_ = map.insert((1, 2), 0)' '[(1, 3), (1, 2), (3, 4)]'
+expect 'add(edit map, (1, 2))' '[(1, 3), (1, 2), (3, 4)]' "$(claimed_add)"
 exit $status
