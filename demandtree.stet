@@ -265,12 +265,12 @@ pub fn DemandMap.entries(self) -> [(K, V)] { @entries }
 
 // The entries whose keys are at least `low` and less than `high`, in ascending order.
 pub fn DemandMap.range(self, low: K, high: K) -> [(K, V)] {
-  claim if @has_total_order() {
+  claim if @has_total_order()
+      and (every entry in @entries { @compare(entry.0, low) returns _ })
+      and (every entry in @entries { @compare(entry.0, high) returns _ }) {
     identical(
       result,
-      @entries.filter(
-        entry => @compare(entry.0, low) != :less and @compare(entry.0, high) == :less
-      ),
+      @entries.filter(entry => not @is_below(entry.0, low) and @is_below(entry.0, high)),
     )
   }
 
@@ -280,11 +280,39 @@ pub fn DemandMap.range(self, low: K, high: K) -> [(K, V)] {
 
 // The number of keys that are less than this one, which is its position in `entries` if it's there.
 pub fn DemandMap.rank(self, key: K) -> Size {
-  claim if @has_total_order() {
-    result == @entries.count(entry => @compare(entry.0, key) == :less)
+  claim if @has_total_order() and every entry in @entries { @compare(entry.0, key) returns _ } {
+    every i, entry in @entries { (i < result) == @is_below(entry.0, key) }
   }
 
-  @entries.partition_point(entry => @compare(entry.0, key) == :less)
+  claim if @has_total_order() and every entry in @entries { @compare(entry.0, key) returns _ } {
+    result == @entries.count(entry => @is_below(entry.0, key))
+  }
+
+  @bisect(key)
+}
+
+// Finds the first entry that isn't below a key. `partition_point` would make the same comparisons,
+// but proofs can't always follow it through an order that may panic.
+fn DemandMap.bisect(self, key: K) -> Size {
+  claim result <= @entries.size
+  claim result == 0 or @compare(@entries[result - 1].0, key) == :less
+  claim result == @entries.size or @compare(@entries[result].0, key) != :less
+
+  var first: Size = 0, size = @entries.size
+  while size > 0 {
+    invariant 0 <= size and first + size <= @entries.size
+    invariant first == 0
+      or @compare(@entries[first - 1].0, key) == :less
+      or (size > 0 and @compare(@entries[first].0, key) == :less)
+    invariant first + size == @entries.size or @compare(@entries[first + size].0, key) != :less
+
+    // The next size doesn't depend on the answer, so there's no branch to mispredict.
+    half = size / 2
+    if @compare(@entries[first + half].0, key) == :less { first += size - half }
+    size = half
+  }
+
+  first
 }
 
 // Finds a key by binary search. The tree is shaped for lookups, and a key that's being inserted or
@@ -292,7 +320,7 @@ pub fn DemandMap.rank(self, key: K) -> Size {
 fn DemandMap.locate(self, key: K) -> Place {
   claim if is_total_order(@compare) { @belongs_at(key, result) }
 
-  position = @rank(key)
+  position = @bisect(key)
   is_there = position < @entries.size and @compare(@entries[position].0, key) == :equal
   if is_there { :key(position) } else { :gap(position) }
 }
@@ -358,6 +386,14 @@ pub spec fn DemandMap.has_natural_order<K: Owned + Ordered, V: Owned>(self) -> B
 }
 
 pub spec fn DemandMap.is_same_key(self, a: K, b: K) -> Bool { @compare(a, b) == :equal }
+
+// Whether `a` comes before `b`. This is true if comparing them would panic, since `count` and
+// `filter` need a test that can't.
+spec fn DemandMap.is_below(self, a: K, b: K) -> Bool {
+  opaque
+
+  if @compare(a, b) returns answer { answer == :less }
+}
 
 // A key's weight, or none if it isn't in the map.
 pub spec fn DemandMap.weight_of(self, key: K) -> Int? {

@@ -94,4 +94,15 @@ expect 'add(edit map, 2)' '[1, 2, 0]' "$(claimed_add)"
 given '(Int, Int)' 'natural_order(a.0 * b.1, b.0 * a.1)' '(1, 3)' '(3, 4)'
 expect '_ = map.insert((1, 2), 0)' '[(1, 3), (1, 2), (3, 4)]'
 expect 'add(edit map, (1, 2))' '[(1, 3), (1, 2), (3, 4)]' "$(claimed_add)"
+
+# A program can rely on what `rank` and `range` claim.
+given Int 'natural_order(a, b)' 1 3
+expect '_ = scans(copy map.entries(), 2)' '[1, 3]' '
+fn scans(entries: List<(Int, Int)>, key: Int) -> (Int, List<(Int, Int)>) {
+  claim if succeeds { result.0 == entries.count(entry => entry.0 < key) }
+  claim if succeeds { result.1 == entries.filter(entry => 0 <= entry.0 < key) }
+
+  map = DemandMap.of(entries)
+  (map.rank(key), copy map.range(0, key))
+}'
 exit $status
