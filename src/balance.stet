@@ -27,7 +27,7 @@ pub fn Balance.new(shape: Shape) -> Balance {
 }
 
 // Puts a new key in a gap of the tree, and returns its depth.
-pub fn Balance.insert_key(edit self, edit shape: Shape, gap: Size) -> Size {
+internal fn Balance.insert_key(edit self, edit shape: Shape, gap: Size) -> Size {
   require gap <= shape.key_count()
   proved require @fits(shape)
   claim @fits(shape) and shape.key_count() == (old shape).key_count() + 1
@@ -80,7 +80,7 @@ pub fn Balance.insert_key(edit self, edit shape: Shape, gap: Size) -> Size {
 }
 
 // Takes a key out of the tree. A key that moves up into its node takes that node's level.
-pub fn Balance.remove_key(edit self, edit shape: Shape, key: Size) {
+internal fn Balance.remove_key(edit self, edit shape: Shape, key: Size) {
   require key < shape.key_count()
   proved require @fits(shape)
   claim @fits(shape) and shape.nodes == without_key(old shape.nodes, key)
