@@ -339,7 +339,7 @@ pub fn DemandMap.report(self) -> Report {
 pub fn DemandMap.rebuild(edit self) -> Report {
   claim result == (old self).report() and result.saving == old @index.cost() - @index.cost()
   claim identical(@entries, old @entries) and @index.traffic == old @index.traffic
-  claim @index.is_freshly_built() and result.saving >= 0
+  claim @index.is_built_or_kept(old @index) and result.saving >= 0
   claim @stats().last_build == result.method and @index.comparisons_since_review == 0
   claim @stats().rebuilds == (old self).stats().rebuilds + 1
   claim @stats().has_same_lookups((old self).stats())

@@ -149,7 +149,7 @@ pub fn Index.rebuild(edit self) -> Report {
   claim result.saving == (old self).cost() - @cost() and result.saving >= 0
   claim @stats.last_build == result.method and @comparisons_since_review == 0
   claim @stats.rebuilds == old @stats.rebuilds + 1 and @stats.has_same_lookups(old @stats)
-  claim @is_freshly_built()
+  claim @is_built_or_kept(old self)
 
   Plan { shape, report } = @plan()
   @adopt(shape, report.method)
@@ -229,6 +229,17 @@ pub spec fn Index.is_freshly_built(self) -> Bool {
   (@stats.last_build == :exact) == (@shape.nodes.size <= @options.exact_limit)
     and (@stats.last_build == :approximate or is_cheapest(@shape, @traffic))
     and @balance.is_fresh(@shape)
+}
+
+// Whether a rebuild has made the tree that a new map would have, and started the limit from that.
+// If that tree would cost more, the old one stays, with its limit and its added keys as they were.
+pub spec fn Index.is_built_or_kept(self, before: Index) -> Bool {
+  fresh = build(before.traffic, before.options.method_for(before.shape.key_count()))
+  if weighted_depth(fresh.nodes, before.traffic.weights) <= before.cost() {
+    @shape == fresh and @is_freshly_built()
+  } else {
+    @shape == before.shape and @balance == before.balance and @stats.last_build == :approximate
+  }
 }
 
 pub spec fn Index.is_rebuilt_since(self, before: Index) -> Bool {

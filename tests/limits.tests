@@ -29,7 +29,7 @@ fn Run.keys(self) -> List<Int> {
   })
 }
 
-// A map, and what its user knows of it since the last build or rebuild.
+// A map, and what its user knows of it since the last build or rebuild that made a new tree.
 data Watched {
   map: DemandMap<Int, Int>,
   costs: List<Int>,  // The comparisons that each number takes now.
@@ -129,6 +129,16 @@ fn Watched.rename(edit self, position: Int, to: Int) {
   if was_built and not passes_another { @built_keys.push(to) }
 }
 
+// A rebuild keeps the tree, and all that's known of it, if a new map's would cost more.
+fn Watched.rebuild(edit self, options: Options) {
+  fresh = DemandMap.of(copy @map.entries(), @map.weights(), options)
+  if @map.rebuild().current_cost < fresh.report().current_cost {
+    expect costs_of(@map) == @costs
+  } else {
+    self = just_built(@map)
+  }
+}
+
 fn run(weights: [u16], steps: [Step], options: Options) {
   keys = weights.first_items(key_range / 4).map(weight => Int(weight))
   entries = List.filled_by(keys.size, i => (8 * i + 1, 0))
@@ -141,7 +151,7 @@ fn run(weights: [u16], steps: [Step], options: Options) {
       :get(keys_run) => for key in keys_run.keys() {
         watched.call(map => { _ = map.get(key) }, (_, before, after) => { expect after == before })
       }
-      :rebuild => watched.call(map => { _ = map.rebuild() }, (_, _, _) => { expect false })
+      :rebuild => watched.rebuild(options)
       :fade(keep) => watched.call(
         map => { _ = map.fade(keep) },
         (_, before, after) => { expect after == before },

@@ -1,5 +1,6 @@
 // Rebuilds above the exact limit, which keep the current tree if the approximation would cost more.
 import demandtree { DemandMap, Options, Weights }
+import random
 
 // The numbers 1 to 2,000, where k weighs `scale` / k. Keys are stored doubled, so that the odd
 // numbers beside them can probe every gap.
@@ -11,11 +12,13 @@ fn skewed(scale: Int, options: Options = Options {}) -> DemandMap<Int, Int> {
   )
 }
 
-// The most comparisons that any hit or miss would take.
-fn dearest_lookup(map: DemandMap<Int, Int>) -> Int {
+// The comparisons that each hit and miss would take.
+fn costs_of(map: DemandMap<Int, Int>) -> List<Int> {
   probes = map.entries().flat_map(((key, _)) => [key - 1, key, key + 1].list())
-  probes.map(key => Int(map.comparisons_for(key))).max() else 0
+  probes.map(key => Int(map.comparisons_for(key)))
 }
+
+fn dearest_lookup(map: DemandMap<Int, Int>) -> Int { costs_of(map).max() else 0 }
 
 test "rebuilding between inserts leaves no chain" {
   (weight, interval) = each((1, 1), (0, 1), (1, 10))
@@ -51,4 +54,48 @@ test "rebuilding between renames leaves no chain" {
   }
 
   expect dearest_lookup(map) <= 34
+}
+
+type Change = insert(Int) | remove(Int) | rename(Int, Int)
+
+fn apply(change: Change, edit map: DemandMap<Int, Int>) {
+  match change {
+    :insert(key) => { _ = map.insert(key, 0) }
+    :remove(key) => { _ = map.remove(key) }
+    :rename(from, to) => map.rename(from, to)
+  }
+}
+
+// The twin is never rebuilt. It's swapped for a new map, unless that would cost more.
+test "whatever follows a rebuild that keeps the tree costs what it would have without it" {
+  var rng = random.new(each(0..4))
+  options = Options { exact_limit: 300, rebuild_above: :manual }
+  weights = Weights { keys: List.filled_by(300, _ => rng.below(1000)) }
+  var map = DemandMap.of(List.filled_by(300, i => (2 * i, 0)), weights, options)
+  var twin = copy map, kept = 0
+  for i in 1..=400 {
+    old_key = map.entries()[rng.below(map.size())].0
+    new_key = if rng.below(3) == 0 { -2 * i } else { 2 * (300 + i) }
+    change = match rng.below(20) {
+      0 => Change.remove(old_key)
+      1..=2 => :rename(old_key, new_key)
+      else => :insert(new_key)
+    }
+
+    apply(change, edit map)
+    apply(change, edit twin)
+    if rng.below(2) == 0 {
+      _ = map.rebuild()
+      fresh = DemandMap.of(copy twin.entries(), twin.weights(), options)
+      if fresh.report().current_cost > twin.report().current_cost {
+        kept += 1
+      } else {
+        twin = fresh
+      }
+    }
+
+    expect costs_of(map) == costs_of(twin)
+  }
+
+  expect 0 < kept < map.stats().rebuilds
 }
