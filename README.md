@@ -68,7 +68,7 @@ A `get` or `has` that finds that the interval has been reached fades first, and 
 | `rename(from, to)` | Gives the entry whose key is `from` the key `to`, with the same value and weight, and counts nothing. If they're the same key in the map's order, only its spelling changes. It fails with `RenameError.missing` if `from` isn't there, or else with `RenameError.taken` if another entry has `to`, and then changes nothing. |
 | `size()`, `entries()`, `range(low, high)`, `rank(key)` | Read the map in order, and count nothing. |
 | `report()` | Gives the current cost, the cost after a rebuild and the saving, labeled `:exact` or `:approximate`. |
-| `rebuild()` | Rebuilds now, whatever the saving, and returns that report. |
+| `rebuild()` | Rebuilds now, whatever the saving, and returns that report. Above `exact_limit`, it keeps the current tree and saves 0 if a new one would cost more. |
 | `fade(keep)` | Fades now, and returns the weight that it dropped. It keeps `keep` percent of each weight, or `fade_keep` if that's left out. |
 | `stats()` | Gives the hits, misses, comparisons, rebuilds and `fades` so far, and the last build's label. `faded_weight` is the weight that the fades have dropped in all, as an i128. These counts never fade. |
 | `weights()`, `total_weight()` | Give the current weights, which you can pass to `of` to start another map, unless lookups have taken their total over 2^62. |
@@ -94,7 +94,7 @@ A percentage is a whole number from 0 to 100. The compiler refuses a literal tha
 
 A report or a review takes about as long as a build, and a review runs inside the `get`, `has` or `insert` that makes it due. If that pause matters, choose `:manual`, and call `rebuild` when it suits you.
 
-Load many entries with `of`, since each insert shifts the entries after it. Keys may arrive in any order, though: those that are added between two keys of the last build are kept balanced there, with no rebuild. So with any weights and options, no hit or miss takes more than D + 2 × ⌈log₂(m + 1)⌉ comparisons. D is the most that any lookup took just after the last build or rebuild, and m counts the keys added since, including any that were removed again. After 2,000 inserts in order into an empty map, the dearest lookup takes 11.
+Load many entries with `of`, since each insert shifts the entries after it. Keys may arrive in any order, though: those that are added between two keys of the last build are kept balanced there, with no rebuild. So with any weights and options, no hit or miss takes more than D + 2 × ⌈log₂(m + 1)⌉ comparisons. D is the most that any lookup took just after the last build or rebuild that made a new tree, and m counts the keys added since, including any that were removed again. A rebuild that keeps the current tree changes neither, and its added keys are still kept balanced. After 2,000 inserts in order into an empty map, the dearest lookup takes 11.
 
 A renamed key that passes no other key keeps its place in the tree. One that does pass another is placed as a new key is, and counts toward m. It keeps its weight, so the next rebuild can lift it again, but until then even a popular key may be dearer to find than it was. To lift it at once, call `rebuild`.
 
@@ -121,15 +121,15 @@ A renamed key that passes no other key keeps its place in the tree. One that doe
 
 **All weight is accounted for.** After any calls, the total weight plus the faded weight equals the weights that the map started with, plus those of the keys added since, plus the hits and misses.
 
-**The limit on a lookup.** No hit or miss takes more than D + 2 × ⌈log₂(m + 1)⌉ comparisons, after any calls, and with any weights and options. D is the most that any lookup took just after the last build or rebuild, and m counts the keys added or moved since. D itself can be large, as "Where the proofs stop" says.
+**The limit on a lookup.** No hit or miss takes more than D + 2 × ⌈log₂(m + 1)⌉ comparisons, after any calls, and with any weights and options. D is the most that any lookup took just after the last build or rebuild that made a new tree, and m counts the keys added or moved since. D itself can be large, as "Where the proofs stop" says.
 
 **What a change costs other lookups.**
 - Unless it starts a rebuild, an insert adds at most one comparison to any hit or miss, and leaves `stats()` alone.
 - A rename adds at most one comparison to finding any other key in the map.
-- Short of a rebuild, neither adds any for a key that's been there, unmoved, since the last build or rebuild.
+- Short of a rebuild, neither adds any for a key that's been there, unmoved, since the last build or rebuild that made a new tree.
 - A removal makes no other key in the map dearer to find.
 
-**Savings.** The costs in a report are those of the real trees. A rebuild saves just what was reported, and never raises the cost for the current weights.
+**Savings.** The costs in a report are those of the real trees. A rebuild saves just what was reported, and never raises the cost for the current weights. `rebuild` makes the tree that a build from those weights would, or keeps the current one just when that would cost more.
 
 **Automatic rebuilds.**
 - `get`, `has` and `insert` rebuild only if the saving exceeds your threshold. `remove`, `rename` and `fade` never do.
@@ -137,7 +137,7 @@ A renamed key that passes no other key keeps its place in the tree. One that doe
 - An insert places its new key before any review, and adds the comparisons that finding it would take to that count. Removing a key or replacing a value leaves the count alone.
 
 ### Where the proofs stop
-- Above `exact_limit`, nothing proves that a tree is cheap or shallow, or that D is small. A rebuild there keeps the current tree if the approximation would cost more, and D then starts again from that tree. So calling `rebuild` between inserts can leave a chain: one lookup among 2,400 keys took 414 comparisons (REVIEWS.md).
+- Above `exact_limit`, nothing proves that a tree is cheap or shallow, or that D is small.
 - A moved key can get dearer to find, and so can a miss beside a key that was moved or removed. Only the limit on a lookup is proved of those.
 - The proofs are about calls that return. Indexes and overflow that aren't proved safe are checked at run time.
 - The tree and its weights never see a key, so their proofs hold for every map. The map around them is proved for Int keys, for Text keys in their natural order or ignoring ASCII case, and for ids that are compared by any table of answers, all with Int values (proved.stet). Such a table can mimic any order of any type, but that last step is an argument, and not a proof.

@@ -335,7 +335,8 @@ pub fn DemandMap.report(self) -> Report {
 }
 
 // Rebuilds the tree for the current weights, whatever the saving, and says what that saved. If an
-// approximate tree would cost more than the current one, the current one stays.
+// approximate tree would cost more than the current one, the current one stays, and the limit on a
+// lookup goes on as it was.
 pub fn DemandMap.rebuild(edit self) -> Report {
   claim result == (old self).report() and result.saving == old @index.cost() - @index.cost()
   claim identical(@entries, old @entries) and @index.traffic == old @index.traffic
@@ -401,7 +402,7 @@ pub spec fn DemandMap.weight_of(self, key: K) -> Int? {
   @index.traffic.weights[2 * position + 1]
 }
 
-// Whether a key is in the tree of the last build. Each one that's been there since then is.
+// Whether a key is in the last new tree that was built. Each one that's been there since then is.
 pub spec fn DemandMap.has_built_key(self, key: K) -> Bool {
   @search(key).place is :key(position) and @index.balance.is_built(position)
 }

@@ -177,14 +177,14 @@ test "an approximation doesn't replace a better tree" {
   expect map.stats().rebuilds == 1 and map.stats().last_build == :approximate
 }
 
-test "a rebuild that keeps the current tree still fixes its keys in place" {
+test "a rebuild that keeps the current tree lets later inserts rotate its added keys" {
   weights = Weights { keys: List.filled_by(300, i => i * i % 101) }
   var map = DemandMap.of(tens(300), weights, Options { exact_limit: 300, rebuild_above: :manual })
   _ = map.insert(5, "new", weight: 0)
   comparisons = map.comparisons_for(5)
   expect map.rebuild().saving == 0
   for key in reverse 0..5 { _ = map.insert(key, "newer") }
-  expect map.comparisons_for(5) == comparisons
+  expect map.comparisons_for(2) == comparisons and map.comparisons_for(5) == comparisons + 2
 }
 
 test "a lopsided tree with no weight is only balanced on request, since that saves nothing" {

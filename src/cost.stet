@@ -11,8 +11,7 @@ pub type Cost = i128
 // A subtree whose root is node `at`, and which holds `size` keys from key `first` on.
 type Subtree { at: Size, first: Size, size: Size }
 
-// Each rebuild that keeps the current tree lets inserts deepen it again, so this keeps a stack in
-// place of recursing.
+// Nothing proves that a tree is shallow, so this keeps a stack in place of recursing.
 pub fn cost_of(shape: Shape, traffic: Traffic) -> Cost {
   require shape.key_count() == traffic.key_count()
   claim result == tree_cost(shape.nodes, traffic.weights, 0)

@@ -30,7 +30,8 @@ pub data Report {
   saving: Cost,
 }
 
-type Plan { shape: Shape, report: Report }
+// What a rebuild would do. There's no shape if it would keep the current tree.
+type Plan { shape: Shape?, report: Report }
 
 pub type Index {
   pub readonly shape: Shape,
@@ -191,31 +192,43 @@ fn Index.is_review_due(self, comparisons: Size) -> Bool {
 }
 
 fn Index.plan(self) -> Plan {
-  claim result.shape.key_count() == @shape.key_count()
+  claim (result.shape else @shape).key_count() == @shape.key_count()
   claim result.report.method == @options.method_for(@shape.key_count())
   claim result.report.total_weight == @traffic.total and result.report.current_cost == @cost()
-  claim result.report.rebuilt_cost == weighted_depth(result.shape.nodes, @traffic.weights)
+  claim result.report.rebuilt_cost
+    == weighted_depth((result.shape else @shape).nodes, @traffic.weights)
   claim result.report.saving == result.report.current_cost - result.report.rebuilt_cost
   claim result.report.saving >= 0
-  claim if result.report.method == :exact { is_cheapest(result.shape, @traffic) }
+  claim if result.report.method == :exact {
+    result.shape is some(shape) and is_cheapest(shape, @traffic)
+  }
 
   method = @options.method_for(@shape.key_count())
   current_cost = cost_of(@shape, @traffic)
-  var shape = build(@traffic, method), rebuilt_cost = cost_of(shape, @traffic)
+  fresh = build(@traffic, method)
+  var rebuilt_cost = cost_of(fresh, @traffic), shape = some(fresh)
 
   // An approximation can be worse than the tree that's already there.
-  if rebuilt_cost > current_cost { (shape, rebuilt_cost) = (@shape, current_cost) }
+  if rebuilt_cost > current_cost {
+    shape = none
+    rebuilt_cost = current_cost
+  }
 
   saving = current_cost - rebuilt_cost
   report = Report { method, total_weight: @traffic.total, current_cost, rebuilt_cost, saving }
   Plan { shape, report }
 }
 
-fn Index.adopt(edit self, take shape: Shape, method: Method) {
-  require shape.key_count() == @shape.key_count()
+// Counts a rebuild, and takes its new tree if it has one. If the current tree stays, so does its
+// balance, since the added keys would form a chain if later inserts couldn't rotate them.
+fn Index.adopt(edit self, take shape: Shape?, method: Method) {
+  require (shape else @shape).key_count() == @shape.key_count()
 
-  @balance = Balance(shape)
-  @shape = shape
+  if take shape is some(fresh) {
+    @balance = Balance(fresh)
+    @shape = fresh
+  }
+
   @stats.last_build = method
   @stats.rebuilds += 1
   @comparisons_since_review = 0

@@ -6,7 +6,7 @@ part proofs/depths, proofs/limit
 import ./shape { depth, is_tree }
 import ./tree { Tree, mended, tree_of }
 
-// The most comparisons that a lookup took just after the last build, and the keys added since.
+// The most comparisons that a lookup took just after the tree was built, and the keys added since.
 pub spec data History { built_height: Int, added: Int }
 
 pub spec fn History.limit(self) -> Int { @built_height + 2 * ceil_log2(@added + 1) }
