@@ -96,7 +96,7 @@ A report or a review takes about as long as a build, and a review runs inside th
 
 Load many entries with `of`, since each insert shifts the entries after it. Keys may arrive in any order, though: those that are added between two keys of the last build are kept balanced there, with no rebuild. So with any weights and options, no hit or miss takes more than D + 2 × ⌈log₂(m + 1)⌉ comparisons. D is the most that any lookup took just after the last build or rebuild that made a new tree, and m counts the keys added since, including any that were removed again. A rebuild that keeps the current tree changes neither, and its added keys are still kept balanced. After 2,000 inserts in order into an empty map, the dearest lookup takes 11.
 
-A renamed key that passes no other key keeps its place in the tree. One that does pass another is placed as a new key is, and counts toward m. It keeps its weight, so the next rebuild can lift it again, but until then even a popular key may be dearer to find than it was. To lift it at once, call `rebuild`.
+A renamed key that passes no other key keeps its place in the tree. One that does pass another is placed as a new key is, and counts toward m. It keeps its weight, so a rebuild can lift it again, but until then even a popular key may be dearer to find than it was. Above `exact_limit`, even a call to `rebuild` may keep the current tree, since a rebuild never raises your cost, and the key then stays where it is. To avoid that, set a higher `exact_limit`, of at least the map's size. An exact rebuild always makes the cheapest tree, in the time and memory that the table gives.
 
 ## What's proved
 **Building.** `of` and `ordered_by` refuse just the inputs that the table lists. Otherwise the map has your entries, weights and options, and no later call changes its options or its order.

@@ -56,6 +56,39 @@ test "rebuilding between renames leaves no chain" {
   expect dearest_lookup(map) <= 34
 }
 
+test "a renamed key stays where it is if the rebuild keeps the tree, and an exact one lifts it" {
+  (exact_limit, cost, comparisons) = each((2000, 60_205_683, 16), (3000, 60_130_055, 9))
+  var map = skewed(1_000_000, Options { exact_limit })
+  _ = map.insert(2 * 2001, 0)
+  map.rename(2 * 80, 2 * 5000)
+  expect map.rebuild().current_cost == 60_205_683
+  expect map.report().current_cost == cost and map.comparisons_for(2 * 5000) == comparisons
+}
+
+test "an approximate rebuild lifts a renamed key if that lowers the cost" {
+  var map = skewed(1_000_000)
+  _ = map.insert(2 * 2001, 0)
+  map.rename(2 * 1, 2 * 5000)
+  expect map.comparisons_for(2 * 5000) == 16
+  expect map.rebuild().method == :approximate and map.comparisons_for(2 * 5000) == 3
+}
+
+test "a rebuild that keeps the tree saves 0, is counted, and starts the review count again" {
+  var map = skewed(1_000_000, Options { review_every: 100 })
+  root =
+    map.entries().first_where(((key, _)) => map.comparisons_for(key) == 1)?.0 else panic("no root")
+  _ = map.insert(2 * 2001, 0)
+  costs = costs_of(map)
+  expect map.rebuild().saving == 0 and costs_of(map) == costs
+  expect map.stats().rebuilds == 1 and map.stats().last_build == :approximate
+
+  // The next review will lift this key. Each lookup of the root moves the count on by one.
+  map.rename(2 * 1, 2 * 5000)
+  for _ in 1..100 { _ = map.get(root) }
+  expect map.stats().rebuilds == 1
+  expect map.has(root) and map.stats().rebuilds == 2
+}
+
 type Change = insert(Int) | remove(Int) | rename(Int, Int)
 
 fn apply(change: Change, edit map: DemandMap<Int, Int>) {
