@@ -30,6 +30,8 @@ Each key has a weight, and so does each *gap*: before the first key, between two
 
 A tree's *cost* is the sum of each weight times the comparisons that it takes to reach that key or gap. A comparison has three answers, so a lookup makes one at each node. In the natural order, that's an `==` and then, if the keys differ, a `<`.
 
+**A removed key's weight is treated as misses to come.** A removal loses no weight, so the key's weight goes to the gap that it leaves, even if you never look there again. In a map of the latest 1,000 ids, after 200,000 removals, the first gap held 99.7% of the weight, though no lookup had missed. Reports and rebuilds then serve misses that never happen: `report()` offered to save 85%, yet automatic rebuilds made the real lookups no cheaper. For such a map, judge by the comparisons in `stats()` and not by the reported saving. You can choose `:manual` to stop those rebuilds, or let the old weight fade.
+
 ## Letting old traffic fade
 By default the map never forgets, so a long history outweighs a change in traffic. A *fade* keeps a percentage of every weight, rounded down, including the weights that you supplied. Set `fade_every` to have the map fade by itself, and recent lookups then count for more than old ones.
 
