@@ -54,6 +54,7 @@ fn main() {
 
 A `get` or `has` that finds that the interval has been reached fades first, and is then counted as usual. A fade doesn't change the tree, but later reviews and rebuilds go by the faded weights. To choose the moment yourself, call `fade`, which works with any options and starts the interval again.
 
+- **A gentle fade wipes out small weights.** It rounds down, so any fade that keeps less than 100% takes at least 1 from every weight that isn't 0. Even `fade(99)` drops all of a new map's default weight.
 - **A short interval takes time and chases noise.** Each fade visits every key and gap, and leaves so few lookups to judge by that the map rebuilds itself for chance runs of them.
 - **A threshold given as an amount may never be reached once weights fade.** Fading stops the weights from growing, and so the saving too. Prefer `:percent(p)` to `:comparisons(n)`.
 

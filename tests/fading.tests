@@ -1,5 +1,5 @@
 // What a fade does, and when the map makes one by itself.
-import demandtree { DemandMap, FadeInterval, Options, Stats, WeightError, Weights }
+import demandtree { DemandMap, FadeInterval, Options, Percent, Stats, WeightError, Weights }
 
 // The keys are 10, 20 and 30, and their values are 1, 2 and 3.
 fn three_keys(weights: Weights, options: Options = Options {}) -> DemandMap<Int, Int> {
@@ -35,6 +35,11 @@ test "a fade keeps a share of each weight, rounded down, and leaves the tree alo
   expect map.fade(100) == 0 and key_costs(map) == [2, 3, 1]
   expect map.fade(0) == 50 and key_costs(map) == [2, 3, 1]
   expect map.stats() == Stats { last_build: :exact, fades: 4, faded_weight: 120 }
+}
+
+test "any fade that keeps less than 100% drops all of a new map's default weight" {
+  var map = ascending(10)
+  expect map.fade(Percent(each(0..100))) == 10 and map.total_weight() == 0
 }
 
 test "a fade by hand keeps the map's share, unless it's given another" {
