@@ -1,8 +1,7 @@
 # Notes
 
 ## Open questions about the spec
-- Is a renamed key one of the "keys added" in rule 7? The ticket's cases never take a key past another, and such a key needs a new place in the tree. In a full tree, it can't get one within D comparisons unless other keys get dearer, perhaps the most popular ones. So for now it counts toward m, as it does when it's removed and inserted again, and the other keys are spared as in rule 8. A rename that passes no key doesn't count, and no rename adds weight in rule 9.
-- Where should the gaps' weights go in a rename? The ticket doesn't say. For now they follow the rules for a removal and an insert, as below.
+None.
 
 ## Rules that must always hold
 1. I get back what I stored, in key order, whatever shape the tree has and however often it's rebuilt.
@@ -11,7 +10,7 @@
 4. Inserting or removing a key loses no weight.
 5. The saving that's reported is the saving that a rebuild gives me, and a rebuild never raises my cost.
 6. The map rebuilds itself only when the saving exceeds my threshold.
-7. However I mix inserts, renames and rebuilds, no hit or miss takes more than D + 2 × ⌈log₂(m + 1)⌉ comparisons. D is the most that any lookup took just after the last build or rebuild that made a new tree, and m counts the keys added since, including any that were removed again.
+7. However I mix inserts, renames and rebuilds, no hit or miss takes more than D + 2 × ⌈log₂(m + 1)⌉ comparisons. D is the most that any lookup took just after the last build or rebuild that made a new tree, and m counts the keys added since, or renamed past another, including any that were removed again.
 8. Short of a rebuild, an insert never makes a key from that new tree dearer to find, and adds at most one comparison for any other. A removal makes no other key dearer.
 9. All weight is accounted for. The total weight plus the faded weight always equals the weights that the map started with, plus those of the keys added since, plus my hits and misses.
 10. A fade changes no entry, and no lookup's comparisons.
@@ -28,7 +27,7 @@
 - `stats()` counts every fade, even one that drops nothing, and its faded weight stays exact past 2^63. Hits, misses, comparisons and rebuilds never fade.
 - Lookups that take the weights past 2^62 don't bring on a fade. Such a map still counts lookups, but takes no new key until a fade makes room.
 - A rename fails if the old key isn't there, or else if another entry has the new one, and for no other reason, even if the weights are past 2^62.
-- A rename isn't a hit or a miss, and leaves `stats()` alone. It starts no fade or review, and counts toward neither.
+- A rename isn't a hit or a miss, and leaves `stats()` alone. It adds no weight, starts no fade or review, and counts toward neither.
 - A rename that passes no other key changes only the stored key, so the entry keeps its place in the tree, and each gap keeps its weight. That includes one between two spellings of the same key.
 - A rename that passes another key joins the two gaps that it leaves, and splits the one that it lands in. The entry is placed in the tree as a new key is, however heavy, until a rebuild makes a new tree. No other key from the last new tree gets dearer, and any other key by at most one comparison.
 - A split gap's weight is halved, and the new key gets none of it. If it's odd, the lower gap gets the extra 1.
