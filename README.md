@@ -62,7 +62,7 @@ A `get` or `has` that finds that the interval has been reached fades first, and 
 | Call | What it does |
 |-|-|
 | `DemandMap.of(entries, weights, options)` | Builds a map. It fails if the keys don't ascend, or if the weights are negative, of the wrong number, or over 2^62 in all. |
-| `DemandMap.ordered_by(compare, entries, …)` | The same, with a function of your own that returns `:less`, `:equal` or `:greater`. It has to be a total order, or the map can lose track of keys and store one twice, with no warning. |
+| `DemandMap.ordered_by(compare, entries, …)` | The same, with a function of your own that returns `:less`, `:equal` or `:greater`. It has to be a total order, or the map can lose track of keys and store one twice, with no warning. It may do arithmetic or index a list, even if that would panic for keys that you never use. |
 | `natural_order(a, b)` | The order that `of` uses. Neither takes floats, since a NaN has no place in it. For those, give `ordered_by` a function that returns `natural_order(a.ordered_bits(), b.ordered_bits())`. NaN then comes last, and -0.0 is a different key from 0.0. |
 | `get(key)`, `has(key)` | Look a key up, and count the hit or the miss. A value from `get` can be changed in place. |
 | `peek(key)`, `comparisons_for(key)` | Give a key's value, or what looking it up would cost, and count nothing. |
@@ -145,6 +145,7 @@ A renamed key that passes no other key keeps its place in the tree. One that doe
 - The proofs are about calls that return. Indexes and overflow that aren't proved safe are checked at run time.
 - The tree and its weights never see a key, so their proofs hold for every map. The map around them is proved for Int keys, for Text keys in their natural order or ignoring ASCII case, and for ids that are compared by any table of answers, all with Int values (proved.stet). Such a table can mimic any order of any type, but that last step is an argument, and not a proof.
 - What's said of order, of finding the right key or gap, and of what a call does to each key needs a total order. Those Int and Text orders are proved total, and so is the one for F64s above. Nothing checks yours.
+- Each method's own claims are also proved for two orders that can panic: fractions, and items of a list. The laws about `get` and about several calls, in proved.stet, aren't. `range` and `rank` are only proved to match a scan where that scan wouldn't panic.
 
 ## What's only tested
 - How close the approximation comes. It's within 1% of the lowest cost on 2,000 skewed keys, and within one comparison a lookup on generated weights. With one popular key or gap anywhere among 200 light keys, it's within 1%, and reaches that place in the fewest comparisons.
@@ -152,7 +153,8 @@ A renamed key that passes no other key keeps its place in the tree. One that doe
 - That a removal makes no miss dearer, except in the gap that it leaves. There it costs at most what the dearer of the two old gaps did.
 - The defaults of 5%, of 2,000 keys, of a new key's weight and of the two options for fading.
 - That a map that fades follows its traffic, as in the example above.
+- That a program whose order does arithmetic or indexes a list can be released. If a claim of your own relies on the map's, your release proves those again with your order.
 - Which error a build or an insert gives when it refuses, and every error's message.
 - That a lookup compares your key only with those on its path, and that `insert`, `remove`, `rename`, `range` and `rank` use binary search.
 
-The tests also compare the exact build with every tree on up to six keys, and the map with a plain list, for Ints in both directions, Texts with and without case, and pairs. They check the cost of every hit and miss after each of many generated calls. One script checks that the natural order refuses floats, and one that options out of range are refused. Another runs a million keys, and prints its times but doesn't check them.
+The tests also compare the exact build with every tree on up to six keys, and the map with a plain list, for Ints in both directions, Texts with and without case, and pairs. They check the cost of every hit and miss after each of many generated calls. One script checks that the natural order refuses floats, and one that options out of range are refused. One releases programs that add the package. Another runs a million keys, and prints its times but doesn't check them.
