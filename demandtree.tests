@@ -50,6 +50,25 @@ test "an empty map counts its misses" {
   expect map.get(1) is none and map.weights() == Weights { keys: [], gaps: [1] }
 }
 
+test "an empty map can be read, rebuilt and faded" {
+  var map = DemandMap.of(tens(0), Weights { gaps: [9] })
+  expect map.rank(1) == 0 and map.range(0, 9).is_empty()
+  expect map.rebuild()
+    == Report { method: :exact, total_weight: 9, current_cost: 0, rebuilt_cost: 0, saving: 0 }
+  expect map.fade() == 5 and map.weights() == Weights { keys: [], gaps: [4] }
+  expect map.stats().rebuilds == 1 and map.stats().fades == 1
+}
+
+test "the least and the greatest Int are keys like any other" {
+  (least, greatest) = (Int.min_value(), Int.max_value())
+  var map = DemandMap.of([(least, 1), (0, 2), (greatest, 3)])
+  expect map.rank(least) == 0 and map.rank(greatest) == 2
+  expect map.range(least, greatest) == [(least, 1), (0, 2)]
+  expect map.remove(greatest) == 3
+  map.rename(least, greatest)
+  expect map.entries() == [(0, 2), (greatest, 1)]
+}
+
 test "keys have to ascend" {
   expect DemandMap.of([(1, 0), (3, 0), (2, 0)]) fails OutOfOrder { position: 2 }
   expect DemandMap.of([(1, 0), (1, 0)]) fails OutOfOrder { position: 1 }
@@ -107,6 +126,16 @@ test "an insert splits its gap's weight, and a removal joins it again" {
   expect map.weights() == Weights { keys: [4, 3, 6], gaps: [1, 5, 4, 2] }
   expect map.remove(15) == "new"
   expect map.weights() == Weights { keys: [4, 6], gaps: [1, 12, 2] }
+}
+
+test "a rebuild treats the weight of removed keys as misses to come" {
+  var map = DemandMap.of(List.filled_by(7, i => (i + 1, 0)), Weights { keys: List.filled(7, 10) })
+  for key in 1..=4 { _ = map.remove(key) }
+  expect map.weights().gaps == [40, 0, 0, 0] and map.stats().misses == 0
+  expect map.report().saving == 30 and map.report().current_cost == 130
+  expect map.comparisons_for(0) == 2
+  _ = map.rebuild()
+  expect map.comparisons_for(0) == 1
 }
 
 test "by default, a new key weighs 1" {
@@ -247,4 +276,34 @@ test "keys that are inserted in order don't stay a chain" {
   for key in 0..200 { _ = map.insert(key, "") }
   for key in 0..5000 { _ = map.has(key % 200) }
   expect List.filled_by(200, key => map.comparisons_for(key)).max() == 8
+}
+
+// The map in README.md's first example, after this many gets of "washer".
+fn stock_after(gets: Int) -> DemandMap<Text, Int> {
+  var stock = DemandMap<Text, Int>.of(
+    [("bolt", 40), ("nut", 75), ("washer", 12)],
+    Weights { keys: [8, 1, 1], gaps: [0, 0, 2, 0] },
+    Options { rebuild_above: :percent(10) },
+  )
+
+  for _ in 0..gets { expect stock.get("washer") == 12 }
+  stock
+}
+
+test "the map in README.md offers a saving after 50 gets, and makes it at the 500th" {
+  report = stock_after(50).report()
+  expect report.saving == 43 and report.current_cost == 119
+  expect stock_after(499).stats().rebuilds == 0
+  rebuilt = stock_after(500)
+  expect rebuilt.stats().rebuilds == 1 and rebuilt.comparisons_for("washer") == 1
+}
+
+test "a map that's built from another's weights has what that learned, but none of its stats" {
+  first = stock_after(50)
+  second = DemandMap.of(copy first.entries(), first.weights())
+  expect second.weights() == Weights { keys: [8, 1, 51], gaps: [0, 0, 2, 0] }
+  expect second.report().current_cost == 76 and second.report().saving == 0
+  expect second.comparisons_for("washer") == 1
+  expect second.stats()
+    == Stats { hits: 0, misses: 0, comparisons: 0, rebuilds: 0, last_build: :exact }
 }

@@ -89,6 +89,21 @@ test "a rebuild that keeps the tree saves 0, is counted, and starts the review c
   expect map.has(root) and map.stats().rebuilds == 2
 }
 
+test "a rebuild that ties makes a new tree, whose keys no later insert rotates" {
+  (is_rebuilt, costs) = each((true, [1, 2, 3, 4]), (false, [1, 3, 2, 3]))
+  options = Options { rebuild_above: :manual, exact_limit: 0 }
+  var map = DemandMap.of([(10, 0)], Weights { keys: [100] }, options)
+  _ = map.insert(20, 0, weight: 10)
+  if is_rebuilt {
+    report = map.rebuild()
+    expect report.saving == 0 and report.current_cost == 120
+  }
+
+  expect map.comparisons_for(10) == 1 and map.comparisons_for(20) == 2
+  for key in [30, 40] { _ = map.insert(key, 0) }
+  expect [10, 20, 30, 40].map(key => Int(map.comparisons_for(key))) == costs.list()
+}
+
 type Change = insert(Int) | remove(Int) | rename(Int, Int)
 
 fn apply(change: Change, edit map: DemandMap<Int, Int>) {

@@ -92,6 +92,14 @@ test "a key that passes others takes its weight along, joins its old gaps and sp
   expect down.weights() == Weights { keys: [9, 7, 5], gaps: [6, 5, 2, 25] }
 }
 
+test "renaming a key back doesn't restore the weights of its gaps" {
+  var map = DemandMap.of([(0, 0), (2, 0), (4, 0)], Weights { gaps: [0, 0, 100, 0] })
+  map.rename(2, 9)
+  expect map.weights().gaps == [0, 100, 0, 0]
+  map.rename(9, 2)
+  expect map.weights().gaps == [0, 50, 50, 0] and map.total_weight() == 103
+}
+
 test "a popular key that passes others is back on top after the next review" {
   var map = three_keys(Weights { keys: [100, 10, 1] }, Options { review_every: 1 })
   map.rename(10, 35)
