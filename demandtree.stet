@@ -3,6 +3,8 @@
 
 pub module
 
+part specs/contents, specs/lookups, specs/order
+
 import ./src/exact { is_cheapest }
 import ./src/index { Index, is_counted }
 import ./src/limit { key_after_move }
@@ -372,155 +374,4 @@ pub fn DemandMap.weights(self) -> Weights {
   claim result.keys is not none and result.gaps is not none and is_as_given(@index.traffic, result)
 
   from_traffic(@index.traffic)
-}
-
-// The claims above are written in terms of these definitions.
-
-pub spec fn DemandMap.has_total_order(self) -> Bool { is_total_order(@compare) }
-
-pub spec fn DemandMap.has_natural_order<K: Owned + Ordered, V: Owned>(self) -> Bool {
-  every a: K {
-    every b: K {
-      (@compare(a, b) == :less) == (a < b) and @is_same_key(a, b) == (a == b)
-    }
-  }
-}
-
-pub spec fn DemandMap.is_same_key(self, a: K, b: K) -> Bool { @compare(a, b) == :equal }
-
-// Whether `a` comes before `b`. This is true if comparing them would panic, since `count` and
-// `filter` need a test that can't.
-spec fn DemandMap.is_below(self, a: K, b: K) -> Bool {
-  opaque
-
-  if @compare(a, b) returns answer { answer == :less }
-}
-
-// A key's weight, or none if it isn't in the map.
-pub spec fn DemandMap.weight_of(self, key: K) -> Int? {
-  :key(position) = @locate(key) else return none
-  @index.traffic.weights[2 * position + 1]
-}
-
-// Whether a key is in the last new tree that was built. Each one that's been there since then is.
-pub spec fn DemandMap.has_built_key(self, key: K) -> Bool {
-  @search(key).place is :key(position) and @index.balance.is_built(position)
-}
-
-pub spec fn DemandMap.has_same_settings(self, other: DemandMap<K, V>) -> Bool {
-  identical(@compare, other.compare) and @index.options == other.index.options
-}
-
-// All the weight that the map has or has dropped, less its hits and misses. So long as none is lost
-// or made up, that's the weights that it started with, plus those of the keys added since.
-pub spec fn DemandMap.supplied_weight(self) -> Int {
-  @total_weight() + @stats().faded_weight - @stats().hits - @stats().misses
-}
-
-// Whether this is a new map that has just what the user gave it. Within their size limit, its tree
-// is the cheapest for their weights.
-pub spec fn DemandMap.is_built_from(
-  self,
-  entries: [(K, V)],
-  weights: Weights,
-  options: Options,
-) -> Bool {
-  identical(@entries, entries)
-    and is_as_given(@index.traffic, weights)
-    and @supplied_weight() == total_of(weights, entries.size)
-    and @index.options == options
-    and @index.is_freshly_built()
-    and @index.is_unused()
-}
-
-// Whether one lookup of this key was counted, where its search ended and with its comparisons.
-pub spec fn DemandMap.has_counted_once(self, before: DemandMap<K, V>, key: K) -> Bool {
-  place = before.search(key).place
-  is_counted(before.index, @index, place)
-    and before.comparisons_for(key) == depth(before.index.shape.nodes, place.slot())
-    and @stats().comparisons == before.stats().comparisons + before.comparisons_for(key)
-}
-
-// Whether 1 was added to this key's weight, or to that of the gap that it falls in, and to no
-// other, after any fade that was due. This goes by the keys alone, so it can't share a mistake with
-// the search.
-pub spec fn DemandMap.has_credited(self, before: DemandMap<K, V>, key: K) -> Bool {
-  weights = @index.traffic.weights
-  if weights.size != before.index.traffic.weights.size { return false }
-  are_keys_right = every i, entry in @entries {
-    weights[2 * i + 1]
-      == before.index.weight_at_lookup(2 * i + 1) + if @is_same_key(key, entry.0) { 1 } else { 0 }
-  }
-
-  are_gaps_right = every i in 0..=@entries.size {
-    weights[2 * i]
-      == before.index.weight_at_lookup(2 * i) + if @falls_in_gap(key, i) { 1 } else { 0 }
-  }
-
-  are_keys_right and are_gaps_right
-}
-
-spec fn DemandMap.falls_in_gap(self, key: K, gap: Int) -> Bool {
-  0 <= gap <= @entries.size
-    and (gap == 0 or @compare(key, @entries[gap - 1].0) == :greater)
-    and (gap == @entries.size or @compare(key, @entries[gap].0) == :less)
-}
-
-// Whether a lookup of this key faded just if that was due, and rebuilt the tree just if a review
-// was due and a rebuild would save more than the threshold.
-pub spec fn DemandMap.has_followed_policy(self, before: DemandMap<K, V>, key: K) -> Bool {
-  nodes = before.index.shape.nodes
-  @index.is_faded_on_time(before.index)
-    and @index.is_kept_or_justified(before.index, nodes)
-    and @index.is_reviewed_on_time(before.index, nodes, before.comparisons_for(key))
-    and (@index.is_rebuilt_since(before.index) or @index.balance == before.index.balance)
-}
-
-// Whether the entry at position `from` is now at `to`, with this key, and the others are as they
-// were. If it hasn't moved, nothing else has changed. If it has, it counts toward the limit.
-spec fn DemandMap.is_renamed(self, before: DemandMap<K, V>, from: Int, to: Int, key: K) -> Bool {
-  if not (0 <= from < before.entries.size and 0 <= to < before.entries.size) { return false }
-  if @entries.size != before.entries.size { return false }
-  are_others_kept = every i, entry in before.entries {
-    i == from or identical(@entries[key_after_move(i, from, to)], entry)
-  }
-
-  are_others_kept
-    and identical(@entries[to], (key, before.entries[from].1))
-    and if from == to {
-      @index == before.index
-    } else {
-      is_moved(before.index.traffic.weights, @index.traffic.weights, from, to)
-        and @index.is_relinked(before.index, from, to)
-    }
-}
-
-spec fn is_total_order<K: Owned>(compare: fn(K, K) -> Order) -> Bool {
-  every a: K {
-    every b: K {
-      (compare(a, b) == :less) == (compare(b, a) == :greater) and every c: K {
-        if compare(a, b) != :greater and compare(b, c) != :greater { compare(a, c) != :greater }
-      }
-    }
-  }
-}
-
-spec fn is_each_below_next<K: Owned, V: Owned>(
-  entries: [(K, V)],
-  compare: fn(K, K) -> Order,
-) -> Bool {
-  every i in 1..entries.size { compare(entries[i - 1].0, entries[i].0) == :less }
-}
-
-spec fn ascend<K: Owned, V: Owned>(entries: [(K, V)], compare: fn(K, K) -> Order) -> Bool {
-  every j in 0..entries.size {
-    every i in 0..j { compare(entries[i].0, entries[j].0) == :less }
-  }
-}
-
-// Whether each entry is on the side of this key that the place says it is.
-spec fn DemandMap.belongs_at(self, key: K, place: Place) -> Bool {
-  every i, entry in @entries {
-    @compare(key, entry.0) == order.natural(place.slot(), 2 * i + 1)
-  }
 }

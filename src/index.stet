@@ -1,6 +1,8 @@
 // A search tree and the traffic that shapes it. This is all of a map but its keys and values, so
 // what's proved here holds for every type of key.
 
+part specs/counting, specs/fades, specs/placement, specs/rebuilds
+
 import ./approximate
 import ./cost { Cost, cost_of, weighted_depth }
 import ./exact { is_cheapest }
@@ -232,163 +234,4 @@ fn Index.adopt(edit self, take shape: Shape?, method: Method) {
   @stats.last_build = method
   @stats.rebuilds += 1
   @comparisons_since_review = 0
-}
-
-pub spec fn Index.cost(self) -> Int { weighted_depth(@shape.nodes, @traffic.weights) }
-
-// Whether the tree is labeled by its size, and is the cheapest there is if that label is :exact.
-// The limit on lookups starts again from it.
-pub spec fn Index.is_freshly_built(self) -> Bool {
-  (@stats.last_build == :exact) == (@shape.nodes.size <= @options.exact_limit)
-    and (@stats.last_build == :approximate or is_cheapest(@shape, @traffic))
-    and @balance.is_fresh(@shape)
-}
-
-// Whether a rebuild has made the tree that a new map would have, and started the limit from that.
-// If that tree would cost more, the old one stays, with its limit and its added keys as they were.
-pub spec fn Index.is_built_or_kept(self, before: Index) -> Bool {
-  fresh = build(before.traffic, before.options.method_for(before.shape.key_count()))
-  if weighted_depth(fresh.nodes, before.traffic.weights) <= before.cost() {
-    @shape == fresh and @is_freshly_built()
-  } else {
-    @shape == before.shape and @balance == before.balance and @stats.last_build == :approximate
-  }
-}
-
-pub spec fn Index.is_rebuilt_since(self, before: Index) -> Bool {
-  @stats.rebuilds != before.stats.rebuilds
-}
-
-// Whether the tree is still `nodes`, under its old label, or else one rebuild has made it cheaper
-// than that by more than the threshold.
-pub spec fn Index.is_kept_or_justified(self, before: Index, nodes: [Int]) -> Bool {
-  if @stats.rebuilds == before.stats.rebuilds {
-    return @shape.nodes == nodes and @stats.last_build == before.stats.last_build
-  }
-
-  @stats.rebuilds == before.stats.rebuilds + 1
-    and saves_enough(before.options.rebuild_above, weighted_depth(nodes, @traffic.weights), @cost())
-    and @is_freshly_built()
-}
-
-// Whether these comparisons were counted toward the next review. Until that's due, the tree stays
-// as `nodes`. When it is, the count starts again, and no saving above the threshold is passed up.
-pub spec fn Index.is_reviewed_on_time(self, before: Index, nodes: [Int], comparisons: Int) -> Bool {
-  count = before.comparisons_since_review + comparisons
-  if calls_for_review(before.options, @shape.nodes.size, count) {
-    is_worth_rebuilding =
-      saves_enough(before.options.rebuild_above, @cost(), @report().rebuilt_cost)
-    @comparisons_since_review == 0
-      and (@stats.rebuilds > before.stats.rebuilds or not is_worth_rebuilding)
-  } else {
-    @comparisons_since_review == count and @shape.nodes == nodes
-  }
-}
-
-// Both of those rules, for a new key in this gap. They apply once it's placed, and its depth
-// there counts toward the next review.
-pub spec fn Index.is_reviewed_after_insert(self, before: Index, gap: Int) -> Bool {
-  nodes = before.balance.placed(before.shape, gap)
-  @is_kept_or_justified(before, nodes)
-    and @is_reviewed_on_time(before, nodes, depth(nodes, 2 * gap + 1))
-}
-
-// Whether a new key in this gap was counted toward the limit, and has cost the others little.
-pub spec fn Index.is_placed(self, before: Index, gap: Int) -> Bool {
-  @balance.has_one_more_added(before.balance)
-    and @balance.has_spared_others(@shape.nodes, before.balance, before.shape.nodes, gap)
-}
-
-// Whether removing this key has left the limit alone, and has made no other key dearer.
-pub spec fn Index.is_unlinked(self, before: Index, key: Int) -> Bool {
-  @balance.history == before.balance.history
-    and @balance.has_only_lifted(@shape.nodes, before.balance, before.shape.nodes, key)
-}
-
-// Whether moving this key was counted toward the limit, has made no other built key dearer, and has
-// added at most one comparison for the rest.
-pub spec fn Index.is_relinked(self, before: Index, from: Int, to: Int) -> Bool {
-  @balance.has_one_more_added(before.balance) and every key in 0..before.shape.nodes.size {
-    moved = key_after_move(key, from, to)
-    added = depth(@shape.nodes, 2 * moved + 1) - depth(before.shape.nodes, 2 * key + 1)
-    key == from
-      or if before.balance.is_built(key) {
-        @balance.is_built(moved) and added <= 0
-      } else {
-        added <= 1
-      }
-  }
-}
-
-// Whether one fade has kept this share of each weight, has been counted with what it dropped, and
-// has changed nothing else.
-pub spec fn Index.is_faded_once(self, before: Index, keep: Int) -> Bool {
-  is_faded(before.traffic.weights, @traffic.weights, keep)
-    and @stats.fades == before.stats.fades + 1
-    and @stats.faded_weight == before.stats.faded_weight + before.traffic.total - @traffic.total
-    and @lookups_since_fade == 0
-    and @stats == Stats { ..before.stats, fades: @stats.fades, faded_weight: @stats.faded_weight }
-    and @shape == before.shape
-    and @balance == before.balance
-    and @comparisons_since_review == before.comparisons_since_review
-}
-
-spec fn Index.is_fade_due(self) -> Bool {
-  calls_for_fade(@options.fade_every, @shape.nodes.size, @lookups_since_fade)
-}
-
-// The weight that the next lookup finds in a slot, after any fade that it makes first.
-pub spec fn Index.weight_at_lookup(self, slot: Int) -> Int {
-  weight = @traffic.weights.get(slot) else return 0
-  if @is_fade_due() { faded(weight, @options.fade_keep) } else { weight }
-}
-
-// Whether a lookup faded once if that was due, and otherwise not at all. Either way, it counts
-// toward the next automatic fade, if the map makes those.
-pub spec fn Index.is_faded_on_time(self, before: Index) -> Bool {
-  if before.is_fade_due() {
-    @stats.fades == before.stats.fades + 1 and @lookups_since_fade == 1
-  } else {
-    @stats.fades == before.stats.fades
-      and @stats.faded_weight == before.stats.faded_weight
-      and (@options.fade_every is :never or @lookups_since_fade == before.lookups_since_fade + 1)
-  }
-}
-
-// Whether there's been no fade, and nothing has counted toward one.
-pub spec fn Index.has_same_fades(self, other: Index) -> Bool {
-  @stats.fades == other.stats.fades
-    and @stats.faded_weight == other.stats.faded_weight
-    and @lookups_since_fade == other.lookups_since_fade
-}
-
-// Whether nothing has been counted yet.
-pub spec fn Index.is_unused(self) -> Bool {
-  @stats == Stats {
-    ..@stats,
-    hits: 0,
-    misses: 0,
-    comparisons: 0,
-    rebuilds: 0,
-    fades: 0,
-    faded_weight: 0,
-  }
-    and @comparisons_since_review == 0
-    and @lookups_since_fade == 0
-}
-
-pub spec fn Stats.has_same_lookups(self, other: Stats) -> Bool {
-  @hits == other.hits and @misses == other.misses and @comparisons == other.comparisons
-}
-
-// Whether one lookup was counted, at this place and no other, after any fade that was due.
-pub spec fn is_counted(before: Index, after: Index, place: Place) -> Bool {
-  weights = before.traffic.weights
-  place.slot() < weights.size
-    and after.traffic.weights.size == weights.size
-    and (every slot, weight in after.traffic.weights {
-      weight == before.weight_at_lookup(slot) + if slot == place.slot() { 1 } else { 0 }
-    })
-    and after.stats.hits == before.stats.hits + (if place is :key(_) { 1 } else { 0 })
-    and after.stats.misses == before.stats.misses + (if place is :gap(_) { 1 } else { 0 })
 }
