@@ -6,7 +6,7 @@ pub module
 part specs/contents, specs/lookups, specs/order
 
 import ./src/exact { is_cheapest }
-import ./src/index { Index, is_counted }
+import ./src/index { Index }
 import ./src/limit { key_after_move }
 import ./src/order
 import ./src/policy
@@ -116,8 +116,8 @@ pub fn DemandMap.get(edit self, key: K) -> edit V? {
 
 // Says whether the map has a key, and counts the hit or the miss.
 pub fn DemandMap.has(edit self, key: K) -> Bool {
-  claim @has_counted_once(old self, key)
-  claim if @has_total_order() { @has_credited(old self, key) }
+  claim @has_counted_search(old self, key)
+  claim if @has_total_order() { @has_added_weight_by_key_order(old self, key) }
   claim @has_followed_policy(old self, key)
   claim Shape.search.calls.size == 1
   claim identical(@entries, old @entries) and result == ((old self).peek(key) is not none)
@@ -150,9 +150,9 @@ pub fn DemandMap.comparisons_for(self, key: K) -> Size {
 }
 
 fn DemandMap.look_up(edit self, key: K) -> Search {
-  claim result == (old self).search(key) and is_counted(old @index, @index, result.place)
+  claim result == (old self).search(key) and @index.has_counted_lookup_at(old @index, result.place)
   claim identical(@entries, old @entries)
-    and @index.is_kept_or_justified(old @index, old @index.shape.nodes)
+    and @index.is_any_rebuild_justified(old @index, old @index.shape.nodes)
   claim @index.is_rebuilt_since(old @index) or @index.balance == old @index.balance
   claim @index.is_faded_on_time(old @index)
 
@@ -342,7 +342,7 @@ pub fn DemandMap.report(self) -> Report {
 pub fn DemandMap.rebuild(edit self) -> Report {
   claim result == (old self).report() and result.saving == old @index.cost() - @index.cost()
   claim identical(@entries, old @entries) and @index.traffic == old @index.traffic
-  claim @index.is_built_or_kept(old @index) and result.saving >= 0
+  claim @index.is_result_of_rebuilding(old @index) and result.saving >= 0
   claim @stats().last_build == result.method and @index.comparisons_since_review == 0
   claim @stats().rebuilds == (old self).stats().rebuilds + 1
   claim @stats().has_same_lookups((old self).stats())

@@ -15,8 +15,8 @@ pub fn get_is_peek<K: Owned + Copy>(edit map: DemandMap<K, Int>, key: K) -> Int?
 // The right key or gap gains the weight, and any rebuild that follows is above the threshold. The
 // tree is searched just once.
 pub fn get_is_counted<K: Owned + Copy>(edit map: DemandMap<K, Int>, key: K) {
-  claim map.has_counted_once(old map, key)
-  claim if map.has_total_order() { map.has_credited(old map, key) }
+  claim map.has_counted_search(old map, key)
+  claim if map.has_total_order() { map.has_added_weight_by_key_order(old map, key) }
   claim map.has_followed_policy(old map, key) and map.has_same_settings(old map)
   claim map.supplied_weight() == (old map).supplied_weight()
   claim Shape.search.calls.size == 1

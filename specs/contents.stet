@@ -44,11 +44,11 @@ pub spec fn DemandMap.is_built_from(
 spec fn DemandMap.is_renamed(self, before: DemandMap<K, V>, from: Int, to: Int, key: K) -> Bool {
   if not (0 <= from < before.entries.size and 0 <= to < before.entries.size) { return false }
   if @entries.size != before.entries.size { return false }
-  are_others_kept = every i, entry in before.entries {
+  are_others_unchanged = every i, entry in before.entries {
     i == from or identical(@entries[key_after_move(i, from, to)], entry)
   }
 
-  are_others_kept
+  are_others_unchanged
     and identical(@entries[to], (key, before.entries[from].1))
     and if from == to {
       @index == before.index

@@ -3,9 +3,9 @@
 part of demandtree
 
 // Whether one lookup of this key was counted, where its search ended and with its comparisons.
-pub spec fn DemandMap.has_counted_once(self, before: DemandMap<K, V>, key: K) -> Bool {
+pub spec fn DemandMap.has_counted_search(self, before: DemandMap<K, V>, key: K) -> Bool {
   place = before.search(key).place
-  is_counted(before.index, @index, place)
+  @index.has_counted_lookup_at(before.index, place)
     and before.comparisons_for(key) == depth(before.index.shape.nodes, place.slot())
     and @stats().comparisons == before.stats().comparisons + before.comparisons_for(key)
 }
@@ -13,7 +13,7 @@ pub spec fn DemandMap.has_counted_once(self, before: DemandMap<K, V>, key: K) ->
 // Whether 1 was added to this key's weight, or to that of the gap that it falls in, and to no
 // other, after any fade that was due. This goes by the keys alone, so it can't share a mistake with
 // the search.
-pub spec fn DemandMap.has_credited(self, before: DemandMap<K, V>, key: K) -> Bool {
+pub spec fn DemandMap.has_added_weight_by_key_order(self, before: DemandMap<K, V>, key: K) -> Bool {
   weights = @index.traffic.weights
   if weights.size != before.index.traffic.weights.size { return false }
   are_keys_right = every i, entry in @entries {
@@ -40,7 +40,7 @@ spec fn DemandMap.falls_in_gap(self, key: K, gap: Int) -> Bool {
 pub spec fn DemandMap.has_followed_policy(self, before: DemandMap<K, V>, key: K) -> Bool {
   nodes = before.index.shape.nodes
   @index.is_faded_on_time(before.index)
-    and @index.is_kept_or_justified(before.index, nodes)
+    and @index.is_any_rebuild_justified(before.index, nodes)
     and @index.is_reviewed_on_time(before.index, nodes, before.comparisons_for(key))
     and (@index.is_rebuilt_since(before.index) or @index.balance == before.index.balance)
 }

@@ -71,9 +71,9 @@ fn build(traffic: Traffic, method: Method) -> Shape {
 // judges the faded weights.
 pub fn Index.record(edit self, search: Search) {
   require search.place.slot() < @traffic.weights.size
-  claim is_counted(old self, self, search.place) and @is_faded_on_time(old self)
+  claim @has_counted_lookup_at(old self, search.place) and @is_faded_on_time(old self)
   claim @stats.comparisons == old @stats.comparisons + search.comparisons
-  claim @is_kept_or_justified(old self, old @shape.nodes)
+  claim @is_any_rebuild_justified(old self, old @shape.nodes)
   claim @is_reviewed_on_time(old self, old @shape.nodes, search.comparisons)
   claim @is_rebuilt_since(old self) or @balance == old @balance
 
@@ -152,7 +152,7 @@ pub fn Index.rebuild(edit self) -> Report {
   claim result.saving == (old self).cost() - @cost() and result.saving >= 0
   claim @stats.last_build == result.method and @comparisons_since_review == 0
   claim @stats.rebuilds == old @stats.rebuilds + 1 and @stats.has_same_lookups(old @stats)
-  claim @is_built_or_kept(old self)
+  claim @is_result_of_rebuilding(old self)
 
   Plan { shape, report } = @plan()
   @adopt(shape, report.method)
@@ -161,7 +161,7 @@ pub fn Index.rebuild(edit self) -> Report {
 
 // This is the only place where the map rebuilds itself.
 fn Index.review_if_due(edit self, comparisons: Size) {
-  claim @is_kept_or_justified(old self, old @shape.nodes)
+  claim @is_any_rebuild_justified(old self, old @shape.nodes)
   claim @is_reviewed_on_time(old self, old @shape.nodes, comparisons)
   claim if calls_for_review(
     @options,

@@ -22,15 +22,15 @@ pub spec fn Stats.has_same_lookups(self, other: Stats) -> Bool {
 }
 
 // Whether one lookup was counted, at this place and no other, after any fade that was due.
-pub spec fn is_counted(before: Index, after: Index, place: Place) -> Bool {
+pub spec fn Index.has_counted_lookup_at(self, before: Index, place: Place) -> Bool {
   weights = before.traffic.weights
   place.slot() < weights.size
-    and after.traffic.weights.size == weights.size
-    and (every slot, weight in after.traffic.weights {
+    and @traffic.weights.size == weights.size
+    and (every slot, weight in @traffic.weights {
       weight == before.weight_at_lookup(slot) + if slot == place.slot() { 1 } else { 0 }
     })
-    and after.stats.hits == before.stats.hits + (if place is :key(_) { 1 } else { 0 })
-    and after.stats.misses == before.stats.misses + (if place is :gap(_) { 1 } else { 0 })
+    and @stats.hits == before.stats.hits + (if place is :key(_) { 1 } else { 0 })
+    and @stats.misses == before.stats.misses + (if place is :gap(_) { 1 } else { 0 })
 }
 
 // The weight that the next lookup finds in a slot, after any fade that it makes first.

@@ -14,7 +14,7 @@ pub spec fn Index.is_freshly_built(self) -> Bool {
 
 // Whether a rebuild has made the tree that a new map would have, and started the limit from that.
 // If that tree would cost more, the old one stays, with its limit and its added keys as they were.
-pub spec fn Index.is_built_or_kept(self, before: Index) -> Bool {
+pub spec fn Index.is_result_of_rebuilding(self, before: Index) -> Bool {
   fresh = build(before.traffic, before.options.method_for(before.shape.key_count()))
   if weighted_depth(fresh.nodes, before.traffic.weights) <= before.cost() {
     @shape == fresh and @is_freshly_built()
@@ -29,7 +29,7 @@ pub spec fn Index.is_rebuilt_since(self, before: Index) -> Bool {
 
 // Whether the tree is still `nodes`, under its old label, or else one rebuild has made it cheaper
 // than that by more than the threshold.
-pub spec fn Index.is_kept_or_justified(self, before: Index, nodes: [Int]) -> Bool {
+pub spec fn Index.is_any_rebuild_justified(self, before: Index, nodes: [Int]) -> Bool {
   if @stats.rebuilds == before.stats.rebuilds {
     return @shape.nodes == nodes and @stats.last_build == before.stats.last_build
   }
@@ -57,6 +57,6 @@ pub spec fn Index.is_reviewed_on_time(self, before: Index, nodes: [Int], compari
 // there counts toward the next review.
 pub spec fn Index.is_reviewed_after_insert(self, before: Index, gap: Int) -> Bool {
   nodes = before.balance.placed(before.shape, gap)
-  @is_kept_or_justified(before, nodes)
+  @is_any_rebuild_justified(before, nodes)
     and @is_reviewed_on_time(before, nodes, depth(nodes, 2 * gap + 1))
 }
