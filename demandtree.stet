@@ -152,8 +152,7 @@ pub fn DemandMap.comparisons_for(self, key: K) -> Size {
 fn DemandMap.look_up(edit self, key: K) -> Search {
   claim result == (old self).search(key) and @index.has_counted_lookup_at(old @index, result.place)
   claim identical(@entries, old @entries)
-    and @index.is_any_rebuild_justified(old @index, old @index.shape.nodes)
-  claim @index.is_rebuilt_since(old @index) or @index.balance == old @index.balance
+  claim @index.is_reviewed_after_lookup(old @index, result.comparisons)
   claim @index.is_faded_on_time(old @index)
 
   search = @search(key)

@@ -38,9 +38,6 @@ spec fn DemandMap.falls_in_gap(self, key: K, gap: Int) -> Bool {
 // Whether a lookup of this key faded just if that was due, and rebuilt the tree just if a review
 // was due and a rebuild would save more than the threshold.
 pub spec fn DemandMap.has_followed_policy(self, before: DemandMap<K, V>, key: K) -> Bool {
-  nodes = before.index.shape.nodes
   @index.is_faded_on_time(before.index)
-    and @index.is_any_rebuild_justified(before.index, nodes)
-    and @index.is_reviewed_on_time(before.index, nodes, before.comparisons_for(key))
-    and (@index.is_rebuilt_since(before.index) or @index.balance == before.index.balance)
+    and @index.is_reviewed_after_lookup(before.index, before.comparisons_for(key))
 }

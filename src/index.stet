@@ -73,9 +73,7 @@ pub fn Index.record(edit self, search: Search) {
   require search.place.slot() < @traffic.weights.size
   claim @has_counted_lookup_at(old self, search.place) and @is_faded_on_time(old self)
   claim @stats.comparisons == old @stats.comparisons + search.comparisons
-  claim @is_any_rebuild_justified(old self, old @shape.nodes)
-  claim @is_reviewed_on_time(old self, old @shape.nodes, search.comparisons)
-  claim @is_rebuilt_since(old self) or @balance == old @balance
+  claim @is_reviewed_after_lookup(old self, search.comparisons)
 
   // A map that never fades by itself keeps no count, which makes its lookups a little quicker.
   if @options.fade_every is not :never {

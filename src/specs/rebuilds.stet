@@ -53,7 +53,15 @@ pub spec fn Index.is_reviewed_on_time(self, before: Index, nodes: [Int], compari
   }
 }
 
-// Both of those rules, for a new key in this gap. They apply once it's placed, and its depth
+// Both of those rules, for a lookup that made these comparisons. Unless it has brought on a
+// rebuild, the balance is as it was too, and so is the limit on a lookup.
+pub spec fn Index.is_reviewed_after_lookup(self, before: Index, comparisons: Int) -> Bool {
+  @is_any_rebuild_justified(before, before.shape.nodes)
+    and (@is_rebuilt_since(before) or @balance == before.balance)
+    and @is_reviewed_on_time(before, before.shape.nodes, comparisons)
+}
+
+// The same two rules, for a new key in this gap. They apply once it's placed, and its depth
 // there counts toward the next review.
 pub spec fn Index.is_reviewed_after_insert(self, before: Index, gap: Int) -> Bool {
   nodes = before.balance.placed(before.shape, gap)
