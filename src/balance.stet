@@ -228,3 +228,20 @@ pub spec fn Balance.has_only_lifted(
     }
   }
 }
+
+// Whether moving a key has left each other built key built and no deeper, and has added at most one
+// comparison for the rest.
+pub spec fn Balance.has_spared_unmoved(
+  self,
+  nodes: [Int],
+  before: Balance,
+  old_nodes: [Int],
+  from: Int,
+  to: Int,
+) -> Bool {
+  every key in 0..old_nodes.size {
+    moved = key_after_move(key, from, to)
+    added = depth(nodes, 2 * moved + 1) - depth(old_nodes, 2 * key + 1)
+    key == from or if before.is_built(key) { @is_built(moved) and added <= 0 } else { added <= 1 }
+  }
+}

@@ -6,7 +6,6 @@ part specs/counting, specs/fades, specs/placement, specs/rebuilds
 import ./approximate
 import ./cost { Cost, cost_of, weighted_depth }
 import ./exact { is_cheapest }
-import ./limit { key_after_move }
 import ./policy { Method, Options, calls_for_fade, calls_for_review, saves_enough }
 import ./shape { Balance, Search, Shape, depth, without_key }
 import ./traffic { Percent, Place, Traffic, Weight, faded, is_faded, is_joined, is_moved, is_split }

@@ -2,7 +2,9 @@
 
 part balance, proofs/shape
 
-import ./limit { History, height, key_after_insert, key_after_removal, slot_before_insert }
+import ./limit {
+  History, height, key_after_insert, key_after_move, key_after_removal, slot_before_insert,
+}
 import ./order { Order }
 import ./traffic { Place, Traffic }
 import ./tree { Tree, is_stored, lists_give_tree, tree_gives_lists, tree_of }
