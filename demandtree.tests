@@ -1,3 +1,5 @@
+import ./tests/helpers { ignoring_case }
+
 fn tens(count: Size) -> List<(Int, Text)> { List.filled_by(count, i => (10 * (i + 1), "#{i + 1}")) }
 
 test "lookups are counted for the key that they hit or the gap where they miss" {
@@ -97,8 +99,6 @@ test "a refusal says what's wrong" {
     "the weights add up to more than 2^62",
   ]
 }
-
-fn ignoring_case(a: Text, b: Text) -> Order { natural_order(a.lower_ascii(), b.lower_ascii()) }
 
 test "keys can have an order of the user's own" {
   var map = DemandMap<Text, Int>.ordered_by(ignoring_case, [("apple", 1), ("Banana", 2)])

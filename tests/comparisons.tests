@@ -1,6 +1,7 @@
 // Checks the comparisons that the map really makes, and not just those that it reports. A
 // comparison can't keep a count, so each key that's looked for lists the keys that it may meet.
 import demandtree { DemandMap, Options, Order, Weights, natural_order }
+import ./helpers { manual }
 
 data Probe { number: Int, may_meet: List<Int>? = none }
 
@@ -23,7 +24,7 @@ fn chain() -> DemandMap<Probe, Int> {
     watched_order,
     List.filled_by(15, i => (Probe { number: 10 * (i + 1) }, i)),
     Weights { keys: List.filled_by(15, i => 1 << (30 - 2 * i)) },
-    Options { rebuild_above: :manual },
+    manual,
   )
 }
 

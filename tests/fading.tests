@@ -1,5 +1,6 @@
 // What a fade does, and when the map makes one by itself.
 import demandtree { DemandMap, FadeInterval, Options, Percent, Stats, WeightError, Weights }
+import ./helpers { key_costs }
 
 // The keys are 10, 20 and 30, and their values are 1, 2 and 3.
 fn three_keys(weights: Weights, options: Options = Options {}) -> DemandMap<Int, Int> {
@@ -8,10 +9,6 @@ fn three_keys(weights: Weights, options: Options = Options {}) -> DemandMap<Int,
 
 fn ascending(count: Size, options: Options = Options {}) -> DemandMap<Int, Int> {
   DemandMap.of(List.filled_by(count, i => (i + 1, 0)), options: options)
-}
-
-fn key_costs(map: DemandMap<Int, Int>) -> List<Int> {
-  map.entries().map(((key, _)) => Int(map.comparisons_for(key)))
 }
 
 // Gets the keys low..=high in turn, this many times over.

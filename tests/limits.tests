@@ -1,6 +1,7 @@
 // Drives a map through any calls, and after each one checks what every hit and miss would cost.
 import demandtree { DemandMap, Options, Percent, RenameError, Threshold, Weights }
 import random
+import ./helpers { manual }
 
 const key_range = 40
 
@@ -38,12 +39,12 @@ data Watched {
   added: Int = 0,
 }
 
-fn costs_of(map: DemandMap<Int, Int>) -> List<Int> {
+fn costs_by_number(map: DemandMap<Int, Int>) -> List<Int> {
   List.filled_by(2 * key_range + 1, key => Int(map.comparisons_for(key)))
 }
 
 fn just_built(map: DemandMap<Int, Int>) -> Watched {
-  costs = costs_of(map)
+  costs = costs_by_number(map)
   built_keys = map.entries().map(entry => entry.0)
   Watched { map, costs, built_keys, built_height: costs.max() else 0 }
 }
@@ -63,7 +64,7 @@ fn Watched.call(
 
   var log = 0
   while (1 << log) < @added + 1 { log += 1 }
-  before = replace(edit @costs, costs_of(@map))
+  before = replace(edit @costs, costs_by_number(@map))
   for number, cost in @costs {
     expect cost <= @built_height + 2 * log
     check(number, before[number], cost)
@@ -133,7 +134,7 @@ fn Watched.rename(edit self, position: Int, to: Int) {
 fn Watched.rebuild(edit self, options: Options) {
   fresh = DemandMap.of(copy @map.entries(), @map.weights(), options)
   if @map.rebuild().current_cost < fresh.report().current_cost {
-    expect costs_of(@map) == @costs
+    expect costs_by_number(@map) == @costs
   } else {
     self = just_built(@map)
   }
@@ -190,6 +191,6 @@ test "every lookup stays within its limits over a long run" {
     }
   })
 
-  options = each(Options { rebuild_above: :manual }, Options { review_every: 200, exact_limit: 0 })
+  options = each(manual, Options { review_every: 200, exact_limit: 0 })
   run([900, 1, 30, 0, 0, 5], steps, options)
 }

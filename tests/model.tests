@@ -3,6 +3,7 @@ import demandtree {
   DemandMap, FadeInterval, Options, Order, Percent, RenameError, Threshold, Weights, natural_order,
 }
 import random
+import ./helpers { ignoring_case }
 
 type KeyNumber = Int where 0 <= it < 60
 
@@ -260,7 +261,6 @@ fn ordered_by<K: Owned>(
 }
 
 fn descending(a: Int, b: Int) -> Order { natural_order(b, a) }
-fn ignoring_case(a: Text, b: Text) -> Order { natural_order(a.lower_ascii(), b.lower_ascii()) }
 
 fn int_key(number: Int, _spelling: Int) -> Int { number }
 fn negated_key(number: Int, _spelling: Int) -> Int { -number }

@@ -1,7 +1,6 @@
 // Where new keys go, and what that does to the comparisons that lookups take.
 import demandtree { DemandMap, Options, Weights }
-
-const manual = Options { rebuild_above: :manual }
+import ./helpers { dearest_lookup, manual }
 
 // Keys are stored doubled, so that the odd numbers beside them can probe every gap.
 fn built_on(keys: [Int], weights: Weights, options: Options) -> DemandMap<Int, Int> {
@@ -9,12 +8,6 @@ fn built_on(keys: [Int], weights: Weights, options: Options) -> DemandMap<Int, I
 }
 
 fn one_to(last: Size) -> List<Int> { List.filled_by(last, i => i + 1) }
-
-// The most comparisons that any hit or miss would take.
-fn dearest_lookup(map: DemandMap<Int, Int>) -> Int {
-  probes = map.entries().flat_map(((key, _)) => [key - 1, key, key + 1].list())
-  probes.map(key => Int(map.comparisons_for(key))).max() else 0
-}
 
 type Arrival = ascending | descending | from_both_ends
 

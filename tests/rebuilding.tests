@@ -1,6 +1,7 @@
 // Rebuilds above the exact limit, which keep the current tree if the approximation would cost more.
 import demandtree { DemandMap, Options, Weights }
 import random
+import ./helpers { dearest_lookup, key_costs, lookup_costs, root_key }
 
 // The numbers 1 to 2,000, where k weighs `scale` / k. Keys are stored doubled, so that the odd
 // numbers beside them can probe every gap.
@@ -11,14 +12,6 @@ fn skewed(scale: Int, options: Options = Options {}) -> DemandMap<Int, Int> {
     options,
   )
 }
-
-// The comparisons that each hit and miss would take.
-fn costs_of(map: DemandMap<Int, Int>) -> List<Int> {
-  probes = map.entries().flat_map(((key, _)) => [key - 1, key, key + 1].list())
-  probes.map(key => Int(map.comparisons_for(key)))
-}
-
-fn dearest_lookup(map: DemandMap<Int, Int>) -> Int { costs_of(map).max() else 0 }
 
 test "rebuilding between inserts leaves no chain" {
   (weight, interval) = each((1, 1), (0, 1), (1, 10))
@@ -75,14 +68,13 @@ test "an approximate rebuild lifts a renamed key if that lowers the cost" {
 
 test "a rebuild that keeps the tree saves 0, is counted, and starts the review count again" {
   var map = skewed(1_000_000, Options { review_every: 100 })
-  root =
-    map.entries().first_where(((key, _)) => map.comparisons_for(key) == 1)?.0 else panic("no root")
+  root = root_key(map)
   _ = map.insert(2 * 2001, 0)
-  costs = costs_of(map)
-  expect map.rebuild().saving == 0 and costs_of(map) == costs
+  costs = lookup_costs(map)
+  expect map.rebuild().saving == 0 and lookup_costs(map) == costs
   expect map.stats().rebuilds == 1 and map.stats().last_build == :approximate
 
-  // The next review will lift this key. Each lookup of the root moves the count on by one.
+  // The next review will lift this key.
   map.rename(2 * 1, 2 * 5000)
   for _ in 1..100 { _ = map.get(root) }
   expect map.stats().rebuilds == 1
@@ -99,9 +91,9 @@ test "a rebuild that ties makes a new tree, whose keys no later insert rotates" 
     expect report.saving == 0 and report.current_cost == 120
   }
 
-  expect map.comparisons_for(10) == 1 and map.comparisons_for(20) == 2
+  expect key_costs(map) == [1, 2]
   for key in [30, 40] { _ = map.insert(key, 0) }
-  expect [10, 20, 30, 40].map(key => Int(map.comparisons_for(key))) == costs.list()
+  expect key_costs(map) == costs.list()
 }
 
 type Change = insert(Int) | remove(Int) | rename(Int, Int)
@@ -142,7 +134,7 @@ test "whatever follows a rebuild that keeps the tree costs what it would have wi
       }
     }
 
-    expect costs_of(map) == costs_of(twin)
+    expect lookup_costs(map) == lookup_costs(twin)
   }
 
   expect 0 < kept < map.stats().rebuilds

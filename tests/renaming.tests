@@ -1,7 +1,6 @@
 // What a rename does, and what it leaves alone.
 import demandtree { DemandMap, Options, Order, RenameError, Stats, Weights, natural_order }
-
-const manual = Options { rebuild_above: :manual }
+import ./helpers { ignoring_case, manual }
 
 // The keys are 10, 20 and 30, and their values are 1, 2 and 3.
 fn three_keys(weights: Weights = Weights {}, options: Options = Options {}) -> DemandMap<Int, Int> {
@@ -42,8 +41,6 @@ test "a failed rename says why" {
   expect "{RenameError.missing}" == "the key to rename isn't in the map"
   expect "{RenameError.taken}" == "another entry already has the new key"
 }
-
-fn ignoring_case(a: Text, b: Text) -> Order { natural_order(a.lower_ascii(), b.lower_ascii()) }
 
 test "a rename can correct a key's spelling" {
   var map =

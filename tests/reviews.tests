@@ -1,6 +1,7 @@
 // When reviews fall due, to the comparison. A user can only see a review by the rebuild that it
 // makes, so these maps are given a large saving, and then wait for it to be noticed.
 import demandtree { DemandMap, Options }
+import ./helpers { root_key }
 
 const heavy_key = -1
 
@@ -12,11 +13,6 @@ fn balanced(key_count: Size, options: Options) -> DemandMap<Int, Int> {
 fn bury_heavy_key(edit map: DemandMap<Int, Int>) -> Int {
   _ = map.insert(heavy_key, 0, weight: 1_000_000_000)
   map.comparisons_for(heavy_key)
-}
-
-// Looking the root up takes one comparison, so it moves the count on by just one.
-fn root_key(map: DemandMap<Int, Int>) -> Int {
-  map.entries().first_where(((key, _)) => map.comparisons_for(key) == 1)?.0 else panic("no root")
 }
 
 fn spend_comparisons(edit map: DemandMap<Int, Int>, count: Int) {
