@@ -1,59 +1,57 @@
-import ./tests/helpers { ignoring_case }
-
-fn tens(count: Size) -> List<(Int, Text)> { List.filled_by(count, i => (10 * (i + 1), "#{i + 1}")) }
+import ./tests/helpers { ignoring_case, tens }
 
 test "lookups are counted for the key that they hit or the gap where they miss" {
-  var map = DemandMap.of(tens(3))
-  expect map.get(30) == "#3" and map.has(30)
+  var map = tens(3)
+  expect map.get(30) == 3 and map.has(30)
   expect map.get(15) is none and not map.has(99)
   expect map.weights() == Weights { keys: [1, 1, 3], gaps: [0, 1, 0, 1] }
   expect map.stats().hits == 2 and map.stats().misses == 2 and map.stats().comparisons == 8
 }
 
 test "a peek isn't counted" {
-  map = DemandMap.of(tens(3))
-  expect map.peek(10) == "#1" and map.peek(11) is none
+  map = tens(3)
+  expect map.peek(10) == 1 and map.peek(11) is none
   expect map.weights() == Weights { keys: [1, 1, 1], gaps: [0, 0, 0, 0] }
 }
 
 test "a value can be changed in place" {
-  var map = DemandMap.of(tens(1))
+  var map = DemandMap<Int, Text>.of([(10, "#1")])
   if edit map.get(10) is some(value) { value.add("!") }
   expect map.peek(10) == "#1!"
 }
 
 test "a heavy key or gap is quick to reach" {
-  by_key = DemandMap.of(tens(7), Weights { keys: [100, 1, 1, 1, 1, 1, 1] })
-  by_gap = DemandMap.of(tens(7), Weights { gaps: [0, 0, 0, 0, 0, 0, 0, 100] })
+  by_key = tens(7, Weights { keys: [100, 1, 1, 1, 1, 1, 1] })
+  by_gap = tens(7, Weights { gaps: [0, 0, 0, 0, 0, 0, 0, 100] })
   expect by_key.comparisons_for(10) == 1 and by_gap.comparisons_for(71) == 1
 }
 
 test "a build is labeled approximate above the size limit" {
   options = Options { exact_limit: 5 }
-  expect DemandMap.of(tens(5), options: options).stats().last_build == :exact
-  expect DemandMap.of(tens(6), options: options).stats().last_build == :approximate
+  expect tens(5, options: options).stats().last_build == :exact
+  expect tens(6, options: options).stats().last_build == :approximate
 }
 
 test "an approximate build serves a popular miss within 1% of the lowest cost" {
   weights = Weights { gaps: List.filled_by(201, gap => if gap == 130 { 1000 } else { 0 }) }
-  map = DemandMap.of(tens(200), weights, Options { exact_limit: 0 })
+  map = tens(200, weights, Options { exact_limit: 0 })
   expect map.stats().last_build == :approximate and map.comparisons_for(1305) == 2
-  expect DemandMap.of(tens(200), weights).report().current_cost == 3418
+  expect tens(200, weights).report().current_cost == 3418
   expect 100 * map.report().current_cost <= 101 * 3418
 }
 
 test "by default, the size limit is 2,000 keys" {
-  expect DemandMap.of(tens(2000)).stats().last_build == :exact
-  expect DemandMap.of(tens(2001)).stats().last_build == :approximate
+  expect tens(2000).stats().last_build == :exact
+  expect tens(2001).stats().last_build == :approximate
 }
 
 test "an empty map counts its misses" {
-  var map = DemandMap.of(tens(0))
+  var map = tens(0)
   expect map.get(1) is none and map.weights() == Weights { keys: [], gaps: [1] }
 }
 
 test "an empty map can be read, rebuilt and faded" {
-  var map = DemandMap.of(tens(0), Weights { gaps: [9] })
+  var map = tens(0, Weights { gaps: [9] })
   expect map.rank(1) == 0 and map.range(0, 9).is_empty()
   expect map.rebuild()
     == Report { method: :exact, total_weight: 9, current_cost: 0, rebuilt_cost: 0, saving: 0 }
@@ -77,16 +75,14 @@ test "keys have to ascend" {
 }
 
 test "weights are checked" {
-  expect DemandMap.of(tens(2), Weights { keys: [1] }) fails WeightError.wrong_key_count
-  expect DemandMap.of(tens(2), Weights { gaps: [1, 1] }) fails WeightError.wrong_gap_count
-  expect DemandMap.of(tens(1), Weights { keys: [-1] }) fails WeightError.negative
-  expect DemandMap.of(tens(1), Weights { gaps: [0, -1] }) fails WeightError.negative
-  expect DemandMap.of(tens(1), Weights { gaps: [1 << 62, 0] }) fails WeightError.too_heavy
-  expect DemandMap.of(tens(2), Weights {
-    keys: [Int.max_value(), Int.max_value()],
-  }) fails WeightError.too_heavy
+  expect tens(2, Weights { keys: [1] }) fails WeightError.wrong_key_count
+  expect tens(2, Weights { gaps: [1, 1] }) fails WeightError.wrong_gap_count
+  expect tens(1, Weights { keys: [-1] }) fails WeightError.negative
+  expect tens(1, Weights { gaps: [0, -1] }) fails WeightError.negative
+  expect tens(1, Weights { gaps: [1 << 62, 0] }) fails WeightError.too_heavy
+  expect tens(2, Weights { keys: [Int.max_value(), Int.max_value()] }) fails WeightError.too_heavy
 
-  var heaviest = DemandMap.of(tens(1), Weights { keys: [1 << 62] })
+  var heaviest = tens(1, Weights { keys: [1 << 62] })
   expect heaviest.has(10)
 }
 
@@ -121,7 +117,8 @@ test "floats can be ordered by their bits, and then a NaN loses no other key" (n
 }
 
 test "an insert splits its gap's weight, and a removal joins it again" {
-  var map = DemandMap.of(tens(2), Weights { keys: [4, 6], gaps: [1, 9, 2] })
+  weights = Weights { keys: [4, 6], gaps: [1, 9, 2] }
+  var map = DemandMap<Int, Text>.of([(10, "#1"), (20, "#2")], weights)
   expect map.insert(15, "new", weight: 3) is none
   expect map.weights() == Weights { keys: [4, 3, 6], gaps: [1, 5, 4, 2] }
   expect map.remove(15) == "new"
@@ -129,8 +126,8 @@ test "an insert splits its gap's weight, and a removal joins it again" {
 }
 
 test "a rebuild treats the weight of removed keys as misses to come" {
-  var map = DemandMap.of(List.filled_by(7, i => (i + 1, 0)), Weights { keys: List.filled(7, 10) })
-  for key in 1..=4 { _ = map.remove(key) }
+  var map = tens(7, Weights { keys: List.filled(7, 10) })
+  for key in [10, 20, 30, 40] { _ = map.remove(key) }
   expect map.weights().gaps == [40, 0, 0, 0] and map.stats().misses == 0
   expect map.report().saving == 30 and map.report().current_cost == 130
   expect map.comparisons_for(0) == 2
@@ -139,40 +136,40 @@ test "a rebuild treats the weight of removed keys as misses to come" {
 }
 
 test "by default, a new key weighs 1" {
-  var map = DemandMap.of(tens(0))
-  expect map.insert(5, "new") is none and map.weights() == Weights { keys: [1], gaps: [0, 0] }
+  var map = tens(0)
+  expect map.insert(5, 100) is none and map.weights() == Weights { keys: [1], gaps: [0, 0] }
 }
 
 test "replacing a value or removing a missing key changes no weight" {
-  var map = DemandMap.of(tens(2))
+  var map = DemandMap<Int, Text>.of([(10, "#1"), (20, "#2")])
   expect map.insert(10, "new", weight: 50) == "#1" and map.remove(11) is none
   expect map.peek(10) == "new" and map.weights() == Weights { keys: [1, 1], gaps: [0, 0, 0] }
 }
 
 test "a key that's too heavy is refused, and changes nothing" {
-  var map = DemandMap.of(tens(1))
+  var map = DemandMap<Int, Text>.of([(10, "#1")])
   expect map.insert(5, "new", weight: Int.max_value()) fails WeightError.too_heavy
   expect map.size() == 1 and map.total_weight() == 1
 }
 
 test "lookups are still counted past 2^62, though new keys and new maps are then refused" {
-  var map = DemandMap.of(tens(40), options: Options { review_every: 1, exact_limit: each(0, 100) })
-  expect map.insert(5, "new", weight: (1 << 62) - 40) is none
+  var map = tens(40, options: Options { review_every: 1, exact_limit: each(0, 100) })
+  expect map.insert(5, 100, weight: (1 << 62) - 40) is none
   expect map.has(400) and map.total_weight() == (1 << 62) + 1 and map.comparisons_for(5) == 1
-  expect map.insert(6, "new", weight: 0) fails WeightError.too_heavy
+  expect map.insert(6, 100, weight: 0) fails WeightError.too_heavy
   expect DemandMap.of(copy map.entries(), map.weights()) fails WeightError.too_heavy
-  expect map.insert(5, "newer") == "new" and map.remove(5) == "newer"
+  expect map.insert(5, 200) == 100 and map.remove(5) == 200
 }
 
 test "a range has its low key and not its high one" {
-  map = DemandMap.of(tens(5))
+  map = tens(5)
   expect map.range(20, 40).map(entry => entry.0) == [20, 30]
   expect map.range(15, 99).size == 4 and map.range(40, 20).is_empty()
   expect map.rank(5) == 0 and map.rank(30) == 2 and map.rank(51) == 5
 }
 
 test "a report says what a rebuild then saves" {
-  var map = DemandMap.of(tens(3))
+  var map = tens(3)
   for _ in 0..10 { _ = map.get(30) }
   expected = Report {
     method: :exact,
@@ -188,8 +185,8 @@ test "a report says what a rebuild then saves" {
 }
 
 test "the label changes as the map crosses the size limit" {
-  var map = DemandMap.of(tens(2), options: Options { exact_limit: 2 })
-  _ = map.insert(5, "new")
+  var map = tens(2, options: Options { exact_limit: 2 })
+  _ = map.insert(5, 100)
   expect map.rebuild().method == :approximate and map.stats().last_build == :approximate
   _ = map.remove(5)
   expect map.rebuild().method == :exact and map.stats().last_build == :exact
@@ -197,8 +194,8 @@ test "the label changes as the map crosses the size limit" {
 
 test "an approximation doesn't replace a better tree" {
   weights = Weights { keys: List.filled_by(300, i => i * i % 101) }
-  var map = DemandMap.of(tens(300), weights, Options { exact_limit: 300 })
-  _ = map.insert(5, "new", weight: 0)
+  var map = tens(300, weights, Options { exact_limit: 300 })
+  _ = map.insert(5, 100, weight: 0)
   current_cost = map.report().current_cost
   approximated = DemandMap.of(copy map.entries(), map.weights(), Options { exact_limit: 0 })
   expect approximated.report().current_cost > current_cost
@@ -208,27 +205,27 @@ test "an approximation doesn't replace a better tree" {
 
 test "a rebuild that keeps the current tree lets later inserts rotate its added keys" {
   weights = Weights { keys: List.filled_by(300, i => i * i % 101) }
-  var map = DemandMap.of(tens(300), weights, Options { exact_limit: 300, rebuild_above: :manual })
-  _ = map.insert(5, "new", weight: 0)
+  var map = tens(300, weights, Options { exact_limit: 300, rebuild_above: :manual })
+  _ = map.insert(5, 100, weight: 0)
   comparisons = map.comparisons_for(5)
   expect map.rebuild().saving == 0
-  for key in reverse 0..5 { _ = map.insert(key, "newer") }
+  for key in reverse 0..5 { _ = map.insert(key, 200) }
   expect map.comparisons_for(2) == comparisons and map.comparisons_for(5) == comparisons + 2
 }
 
 test "a lopsided tree with no weight is only balanced on request, since that saves nothing" {
   options = Options { review_every: 1, exact_limit: each(0, 100) }
-  var map = DemandMap.of(tens(1), Weights { keys: [0] }, options)
-  for key in 11..=72 { _ = map.insert(key, "", weight: 0) }
+  var map = tens(1, Weights { keys: [0] }, options)
+  for key in 11..=72 { _ = map.insert(key, 0, weight: 0) }
   expect map.comparisons_for(10) == 1 and map.comparisons_for(72) == 7
   expect map.rebuild().saving == 0 and map.comparisons_for(10) == 6 and map.comparisons_for(72) == 6
 }
 
 // With three keys, n lookups of the last make the cost 5 + 2n. A rebuild would save n - 1.
 fn lookups_until_rebuilt(rebuild_above: Threshold) -> Int? {
-  var map = DemandMap.of(tens(3), options: Options { rebuild_above, review_every: 1 })
+  var map = tens(3, options: Options { rebuild_above, review_every: 1 })
   for lookups in 1..=1000 {
-    expect map.get(30) == "#3"
+    expect map.get(30) == 3
     if map.stats().rebuilds > 0 { return lookups }
   }
 
@@ -245,16 +242,16 @@ test "a saving has to exceed the threshold, and not just reach it" {
 }
 
 test "by default, a saving has to exceed 5% of the cost" {
-  var map = DemandMap.of(tens(1), Weights { keys: [1800] }, Options { review_every: 1 })
-  _ = map.insert(20, "new", weight: 2100)
+  var map = tens(1, Weights { keys: [1800] }, Options { review_every: 1 })
+  _ = map.insert(20, 100, weight: 2100)
   expect map.report().saving == 300 and map.report().current_cost == 6000
   expect map.stats().rebuilds == 0
-  expect map.get(20) == "new" and map.stats().rebuilds == 1
+  expect map.get(20) == 100 and map.stats().rebuilds == 1
 }
 
 test "a saving is noticed at the next review" {
   (review_every, lookups) = each((some(Size(40)), 20), (none, 500))
-  var map = DemandMap.of(tens(3), options: Options { review_every })
+  var map = tens(3, options: Options { review_every })
   for _ in 1..lookups { _ = map.has(30) }
   expect map.stats().rebuilds == 0
   _ = map.has(30)
@@ -262,7 +259,7 @@ test "a saving is noticed at the next review" {
 }
 
 test "the map follows its traffic when that moves" {
-  var map = DemandMap.of(tens(100), options: Options { exact_limit: each(0, 100) })
+  var map = tens(100, options: Options { exact_limit: each(0, 100) })
   for _ in 0..2000 { _ = map.has(10) }
   expect map.comparisons_for(10) == 1
 
@@ -272,8 +269,8 @@ test "the map follows its traffic when that moves" {
 }
 
 test "keys that are inserted in order don't stay a chain" {
-  var map = DemandMap.of(tens(0))
-  for key in 0..200 { _ = map.insert(key, "") }
+  var map = tens(0)
+  for key in 0..200 { _ = map.insert(key, 0) }
   for key in 0..5000 { _ = map.has(key % 200) }
   expect List.filled_by(200, key => map.comparisons_for(key)).max() == 8
 }

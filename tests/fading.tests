@@ -1,20 +1,11 @@
 // What a fade does, and when the map makes one by itself.
 import demandtree { DemandMap, FadeInterval, Options, Percent, Stats, WeightError, Weights }
-import ./helpers { key_costs }
+import ./helpers { key_costs, tens }
 
-// The keys are 10, 20 and 30, and their values are 1, 2 and 3.
-fn three_keys(weights: Weights, options: Options = Options {}) -> DemandMap<Int, Int> {
-  DemandMap.of([(10, 1), (20, 2), (30, 3)], weights, options)
-}
-
-fn ascending(count: Size, options: Options = Options {}) -> DemandMap<Int, Int> {
-  DemandMap.of(List.filled_by(count, i => (i + 1, 0)), options: options)
-}
-
-// Gets the keys low..=high in turn, this many times over.
+// Gets the keys from `low` to `high` in turn, this many times over.
 fn get_in_turn(edit map: DemandMap<Int, Int>, low: Int, high: Int, times: Int) {
   for _ in 0..times {
-    for key in low..=high { _ = map.get(key) }
+    for key in low..=high by 10 { _ = map.get(key) }
   }
 }
 
@@ -23,7 +14,7 @@ fn get_repeatedly(edit map: DemandMap<Int, Int>, key: Int, times: Int) {
 }
 
 test "a fade keeps a share of each weight, rounded down, and leaves the tree alone" {
-  var map = three_keys(Weights { keys: [7, 1, 100], gaps: [0, 3, 0, 9] })
+  var map = tens(3, Weights { keys: [7, 1, 100], gaps: [0, 3, 0, 9] })
   expect key_costs(map) == [2, 3, 1]
   expect map.fade() == 62 and key_costs(map) == [2, 3, 1]
   expect map.weights() == Weights { keys: [3, 0, 50], gaps: [0, 1, 0, 4] }
@@ -35,17 +26,17 @@ test "a fade keeps a share of each weight, rounded down, and leaves the tree alo
 }
 
 test "any fade that keeps less than 100% drops all of a new map's default weight" {
-  var map = ascending(10)
+  var map = tens(10)
   expect map.fade(Percent(each(0..100))) == 10 and map.total_weight() == 0
 }
 
 test "a fade by hand keeps the map's share, unless it's given another" {
-  var map = three_keys(Weights { keys: [100, 0, 0] }, Options { fade_keep: 80 })
+  var map = tens(3, Weights { keys: [100, 0, 0] }, Options { fade_keep: 80 })
   expect map.fade(50) == 50 and map.fade() == 10
 }
 
 test "a fade makes room below 2^62 for a new key" {
-  var map = ascending(0)
+  var map = tens(0)
   _ = map.insert(1, 0, weight: 1 << 62)
   expect map.insert(2, 0, weight: 1) fails WeightError.too_heavy
   _ = map.fade(99)
@@ -54,7 +45,7 @@ test "a fade makes room below 2^62 for a new key" {
 }
 
 test "the faded weight stays exact past 2^63" {
-  var map = ascending(0)
+  var map = tens(0)
   for key in 0..3 {
     _ = map.insert(key, 0, weight: 1 << 62)
     expect map.fade(0) == 1 << 62
@@ -65,7 +56,7 @@ test "the faded weight stays exact past 2^63" {
 
 test "only hits and misses count toward a fade, and every fade starts the count again" {
   options = Options { fade_every: :lookups(3), rebuild_above: :manual }
-  var map = three_keys(Weights { keys: [8, 8, 8] }, options)
+  var map = tens(3, Weights { keys: [8, 8, 8] }, options)
   expect map.get(10) == 1 and map.get(10) == 1 and not map.has(25)
   expect map.peek(10) == 1 and map.report() == map.rebuild()
   expect map.insert(40, 4, weight: 5) is none
@@ -85,7 +76,7 @@ test "only hits and misses count toward a fade, and every fade starts the count 
 
 test "a lookup fades first, so its review judges the faded weights" {
   options = Options { fade_every: :lookups(1), fade_keep: 0, review_every: 1 }
-  var map = three_keys(Weights { keys: [100, 0, 0] }, options)
+  var map = tens(3, Weights { keys: [100, 0, 0] }, options)
   expect map.get(30) == 3 and map.stats().fades == 0 and map.stats().rebuilds == 0
   expect map.get(30) == 3 and map.stats().fades == 1 and map.stats().rebuilds == 1
   expect map.weights().keys == [0, 0, 1] and map.stats().faded_weight == 101
@@ -93,7 +84,7 @@ test "a lookup fades first, so its review judges the faded weights" {
 }
 
 fn saving_above_twenty(fade_every: FadeInterval) -> DemandMap<Int, Int> {
-  three_keys(Weights {}, Options { fade_every, review_every: 1, rebuild_above: :comparisons(20) })
+  tens(3, Weights {}, Options { fade_every, review_every: 1, rebuild_above: :comparisons(20) })
 }
 
 test "a threshold that's an amount may never be reached once weights fade" {
@@ -111,25 +102,25 @@ test "a threshold that's an amount may never be reached once weights fade" {
 }
 
 test "the automatic interval is four lookups for each key that's in the map now" {
-  var map = ascending(500, Options { fade_every: :automatic })
-  get_in_turn(edit map, 1, 500, 3)
-  for key in 1..=124 { _ = map.remove(key) }
-  expect map.has(500) and map.stats().fades == 0
-  expect map.remove(125) == 0 and map.stats().fades == 0
-  expect map.has(500) and map.stats().fades == 1
+  var map = tens(500, options: Options { fade_every: :automatic })
+  get_in_turn(edit map, 10, 5000, 3)
+  for key in 10..=1240 by 10 { _ = map.remove(key) }
+  expect map.has(5000) and map.stats().fades == 0
+  expect map.remove(1250) == 125 and map.stats().fades == 0
+  expect map.has(5000) and map.stats().fades == 1
 }
 
 test "the automatic interval is at least 1,000 lookups" {
-  var map = ascending(0, Options { fade_every: :automatic })
+  var map = tens(0, options: Options { fade_every: :automatic })
   get_repeatedly(edit map, 1, 1000)
   expect map.stats().fades == 0
   expect map.get(1) is none and map.stats().fades == 1
 }
 
 test "a lookup fades just once, however far the count is past the interval" {
-  var map = ascending(1000, Options { fade_every: :automatic })
-  get_in_turn(edit map, 1, 1000, 3)
-  for key in 1..=1000 { _ = map.remove(key) }
+  var map = tens(1000, options: Options { fade_every: :automatic })
+  get_in_turn(edit map, 10, 10_000, 3)
+  for key in 10..=10_000 by 10 { _ = map.remove(key) }
   get_repeatedly(edit map, 1, 1000)
   expect map.stats().fades == 1
 }
@@ -137,9 +128,9 @@ test "a lookup fades just once, however far the count is past the interval" {
 test "a map that fades follows its traffic after a long history" {
   (fade_every, fades, total_weight, comparisons) =
     each((FadeInterval.automatic, 833, 5425, 129), (:never, 0, 3_411_023, 253))
-  var map = ascending(1023, Options { fade_every })
-  get_in_turn(edit map, 1, 31, 100_000)
-  get_in_turn(edit map, 993, 1023, 10_000)
+  var map = tens(1023, options: Options { fade_every })
+  get_in_turn(edit map, 10, 310, 100_000)
+  get_in_turn(edit map, 9930, 10_230, 10_000)
   expect map.stats().fades == fades and map.total_weight() == total_weight
   expect key_costs(map).last_items(31).sum() == comparisons
 }

@@ -3,6 +3,16 @@ import demandtree { DemandMap, Options, Order, Weights, natural_order }
 
 pub const manual = Options { rebuild_above: :manual }
 
+// The keys are 10, 20, 30 and so on, so the numbers beside them can probe every gap. Their values
+// are 1, 2, 3 and so on.
+pub fn tens(
+  count: Size,
+  weights: Weights = Weights {},
+  options: Options = Options {},
+) -> DemandMap<Int, Int> {
+  DemandMap.of(List.filled_by(count, i => (10 * (i + 1), i + 1)), weights, options)
+}
+
 pub fn ignoring_case(a: Text, b: Text) -> Order { natural_order(a.lower_ascii(), b.lower_ascii()) }
 
 // The comparisons that each hit would take, in key order.

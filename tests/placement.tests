@@ -1,13 +1,6 @@
 // Where new keys go, and what that does to the comparisons that lookups take.
-import demandtree { DemandMap, Options, Weights }
-import ./helpers { dearest_lookup, manual }
-
-// Keys are stored doubled, so that the odd numbers beside them can probe every gap.
-fn built_on(keys: [Int], weights: Weights, options: Options) -> DemandMap<Int, Int> {
-  DemandMap.of(keys.map(key => (2 * key, 0)), weights, options)
-}
-
-fn one_to(last: Size) -> List<Int> { List.filled_by(last, i => i + 1) }
+import demandtree { Options, Weights }
+import ./helpers { dearest_lookup, manual, tens }
 
 type Arrival = ascending | descending | from_both_ends
 
@@ -22,20 +15,20 @@ fn Arrival.number(self, i: Int, count: Int) -> Int {
 
 test "keys that arrive in order are cheap to find, with no rebuild" {
   arrival = each(Arrival.all)
-  var map = built_on([], Weights {}, Options {})
-  for i in 0..2000 { _ = map.insert(2 * arrival.number(i, 2000), 0) }
+  var map = tens(0)
+  for i in 0..2000 { _ = map.insert(10 * arrival.number(i, 2000), 0) }
   expect dearest_lookup(map) <= 22 and map.stats().rebuilds == 0
   expect map.rebuild().rebuilt_cost == 19_964
 }
 
 // The comparisons that it takes to get each new id, in a map of the latest 1,000.
 fn gets_of_newest(options: Options) -> List<Int> {
-  var map = built_on(one_to(1000), Weights {}, options), gets = List<Int>()
+  var map = tens(1000, options: options), gets = List<Int>()
   for id in 1001..=21_000 {
-    _ = map.insert(2 * id, id)
-    _ = map.remove(2 * (id - 1000))
+    _ = map.insert(10 * id, id)
+    _ = map.remove(10 * (id - 1000))
     before = map.stats().comparisons
-    expect map.get(2 * id) == id
+    expect map.get(10 * id) == id
     gets.push(map.stats().comparisons - before)
   }
 
@@ -48,19 +41,19 @@ test "the newest of the latest 1,000 ids is cheap to find" {
 }
 
 test "light keys that arrive beside heavy ones are cheap to find, and move none of those" {
-  built = built_on(one_to(100), Weights { keys: List.filled(100, 1_000_000_000) }, Options {})
+  built = tens(100, Weights { keys: List.filled(100, 1_000_000_000) })
   var map = copy built
-  for key in 101..=20_100 { _ = map.insert(2 * key, 0) }
+  for key in 101..=20_100 { _ = map.insert(10 * key, 0) }
   expect map.stats().rebuilds == 0 and dearest_lookup(map) <= 37
   for key in 1..=100 {
-    expect map.comparisons_for(2 * key) == built.comparisons_for(2 * key)
+    expect map.comparisons_for(10 * key) == built.comparisons_for(10 * key)
   }
 }
 
 test "placing keys leaves a lopsided build alone, and splits gap weights as usual" {
-  var map = built_on([10, 20, 30], Weights { keys: [100, 10, 1], gaps: [0, 0, 0, 5] }, manual)
-  for key in 31..=130 { _ = map.insert(2 * key, 0) }
-  expect [10, 20, 30].map(key => map.comparisons_for(2 * key)) == [1, 2, 3]
+  var map = tens(3, Weights { keys: [100, 10, 1], gaps: [0, 0, 0, 5] }, manual)
+  for key in 4..=103 { _ = map.insert(10 * key, 0) }
+  expect [10, 20, 30].map(key => map.comparisons_for(key)) == [1, 2, 3]
   expect dearest_lookup(map) <= 17 and map.total_weight() == 216
   expect map.weights().gaps == [0, 0, 0, 3, 1, 1].list() + List.filled(98, 0)
   report = map.report()
@@ -69,7 +62,7 @@ test "placing keys leaves a lopsided build alone, and splits gap weights as usua
 }
 
 test "keys with no weight are cheap to find, though no rebuild would save anything" {
-  var map = built_on([], Weights {}, Options { review_every: 1 })
-  for key in 0..=62 { _ = map.insert(2 * key, 0, weight: 0) }
+  var map = tens(0, options: Options { review_every: 1 })
+  for key in 0..=62 { _ = map.insert(10 * key, 0, weight: 0) }
   expect map.stats().rebuilds == 0 and dearest_lookup(map) <= 12
 }

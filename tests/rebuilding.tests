@@ -1,16 +1,11 @@
 // Rebuilds above the exact limit, which keep the current tree if the approximation would cost more.
 import demandtree { DemandMap, Options, Weights }
 import random
-import ./helpers { dearest_lookup, key_costs, lookup_costs, root_key }
+import ./helpers { dearest_lookup, key_costs, lookup_costs, root_key, tens }
 
-// The numbers 1 to 2,000, where k weighs `scale` / k. Keys are stored doubled, so that the odd
-// numbers beside them can probe every gap.
+// A map of 2,000 keys, where the key 10k weighs `scale` / k.
 fn skewed(scale: Int, options: Options = Options {}) -> DemandMap<Int, Int> {
-  DemandMap.of(
-    List.filled_by(2000, i => (2 * (i + 1), 0)),
-    Weights { keys: List.filled_by(2000, i => scale / (i + 1)) },
-    options,
-  )
+  tens(2000, Weights { keys: List.filled_by(2000, i => scale / (i + 1)) }, options)
 }
 
 test "rebuilding between inserts leaves no chain" {
@@ -18,7 +13,7 @@ test "rebuilding between inserts leaves no chain" {
   var map = skewed(1_000_000)
   expect dearest_lookup(map) == 14
   for number in 2001..=2400 {
-    _ = map.insert(2 * number, 0, weight)
+    _ = map.insert(10 * number, 0, weight)
     if number % interval == 0 { _ = map.rebuild() }
   }
 
@@ -31,7 +26,7 @@ test "rebuilding between inserts leaves no chain at either end of a heavier map"
   (first, step, count, limit) = each((2001, 1, 2000, 36), (0, -1, 400, 32))
   var map = skewed(100_000_000)
   for i in 0..count {
-    _ = map.insert(2 * (first + step * i), 0)
+    _ = map.insert(10 * (first + step * i), 0)
     _ = map.rebuild()
   }
 
@@ -40,9 +35,9 @@ test "rebuilding between inserts leaves no chain at either end of a heavier map"
 
 test "rebuilding between renames leaves no chain" {
   var map = skewed(100_000_000)
-  for number in 2001..=2400 { _ = map.insert(2 * number, 0) }
+  for number in 2001..=2400 { _ = map.insert(10 * number, 0) }
   for number in 2001..=2400 {
-    map.rename(2 * number, 2 * (number + 1000))
+    map.rename(10 * number, 10 * (number + 1000))
     _ = map.rebuild()
   }
 
@@ -52,30 +47,30 @@ test "rebuilding between renames leaves no chain" {
 test "a renamed key stays where it is if the rebuild keeps the tree, and an exact one lifts it" {
   (exact_limit, cost, comparisons) = each((2000, 60_205_683, 16), (3000, 60_130_055, 9))
   var map = skewed(1_000_000, Options { exact_limit })
-  _ = map.insert(2 * 2001, 0)
-  map.rename(2 * 80, 2 * 5000)
+  _ = map.insert(10 * 2001, 0)
+  map.rename(10 * 80, 10 * 5000)
   expect map.rebuild().current_cost == 60_205_683
-  expect map.report().current_cost == cost and map.comparisons_for(2 * 5000) == comparisons
+  expect map.report().current_cost == cost and map.comparisons_for(10 * 5000) == comparisons
 }
 
 test "an approximate rebuild lifts a renamed key if that lowers the cost" {
   var map = skewed(1_000_000)
-  _ = map.insert(2 * 2001, 0)
-  map.rename(2 * 1, 2 * 5000)
-  expect map.comparisons_for(2 * 5000) == 16
-  expect map.rebuild().method == :approximate and map.comparisons_for(2 * 5000) == 3
+  _ = map.insert(10 * 2001, 0)
+  map.rename(10 * 1, 10 * 5000)
+  expect map.comparisons_for(10 * 5000) == 16
+  expect map.rebuild().method == :approximate and map.comparisons_for(10 * 5000) == 3
 }
 
 test "a rebuild that keeps the tree saves 0, is counted, and starts the review count again" {
   var map = skewed(1_000_000, Options { review_every: 100 })
   root = root_key(map)
-  _ = map.insert(2 * 2001, 0)
+  _ = map.insert(10 * 2001, 0)
   costs = lookup_costs(map)
   expect map.rebuild().saving == 0 and lookup_costs(map) == costs
   expect map.stats().rebuilds == 1 and map.stats().last_build == :approximate
 
   // The next review will lift this key.
-  map.rename(2 * 1, 2 * 5000)
+  map.rename(10 * 1, 10 * 5000)
   for _ in 1..100 { _ = map.get(root) }
   expect map.stats().rebuilds == 1
   expect map.has(root) and map.stats().rebuilds == 2
@@ -84,7 +79,7 @@ test "a rebuild that keeps the tree saves 0, is counted, and starts the review c
 test "a rebuild that ties makes a new tree, whose keys no later insert rotates" {
   (is_rebuilt, costs) = each((true, [1, 2, 3, 4]), (false, [1, 3, 2, 3]))
   options = Options { rebuild_above: :manual, exact_limit: 0 }
-  var map = DemandMap.of([(10, 0)], Weights { keys: [100] }, options)
+  var map = tens(1, Weights { keys: [100] }, options)
   _ = map.insert(20, 0, weight: 10)
   if is_rebuilt {
     report = map.rebuild()
@@ -111,11 +106,11 @@ test "whatever follows a rebuild that keeps the tree costs what it would have wi
   var rng = random.new(each(0..4))
   options = Options { exact_limit: 300, rebuild_above: :manual }
   weights = Weights { keys: List.filled_by(300, _ => rng.below(1000)) }
-  var map = DemandMap.of(List.filled_by(300, i => (2 * i, 0)), weights, options)
+  var map = tens(300, weights, options)
   var twin = copy map, kept = 0
   for i in 1..=400 {
     old_key = map.entries()[rng.below(map.size())].0
-    new_key = if rng.below(3) == 0 { -2 * i } else { 2 * (300 + i) }
+    new_key = if rng.below(3) == 0 { -10 * i } else { 10 * (300 + i) }
     change = match rng.below(20) {
       0 => Change.remove(old_key)
       1..=2 => :rename(old_key, new_key)

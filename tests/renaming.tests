@@ -1,14 +1,9 @@
 // What a rename does, and what it leaves alone.
 import demandtree { DemandMap, Options, Order, RenameError, Stats, Weights, natural_order }
-import ./helpers { ignoring_case, manual }
-
-// The keys are 10, 20 and 30, and their values are 1, 2 and 3.
-fn three_keys(weights: Weights = Weights {}, options: Options = Options {}) -> DemandMap<Int, Int> {
-  DemandMap.of([(10, 1), (20, 2), (30, 3)], weights, options)
-}
+import ./helpers { ignoring_case, manual, tens }
 
 test "a renamed entry keeps its value and its weight" {
-  var map = three_keys(Weights { keys: [7, 5, 9] })
+  var map = tens(3, Weights { keys: [7, 5, 9] })
   map.rename(20, 25)
   expect map.entries() == [(10, 1), (25, 2), (30, 3)] and map.weights().keys == [7, 5, 9]
   expect map.peek(20) is none and map.peek(25) == 2
@@ -16,7 +11,7 @@ test "a renamed entry keeps its value and its weight" {
 }
 
 test "a renamed key goes on counting from where it was" {
-  var map = three_keys(options: manual)
+  var map = tens(3, options: manual)
   for _ in 0..100 { _ = map.get(20) }
   map.rename(20, 21)
   expect map.get(21) == 2 and map.weights().keys == [1, 102, 1]
@@ -25,7 +20,7 @@ test "a renamed key goes on counting from where it was" {
 }
 
 test "a rename fails if its old key is missing, or else if its new one is taken" {
-  before = three_keys()
+  before = tens(3)
   var map = copy before
   for to in [16, 15, 30] { expect map.rename(15, to) fails RenameError.missing }
   expect map.rename(20, 30) fails RenameError.taken
@@ -53,7 +48,7 @@ test "a rename can correct a key's spelling" {
 
 test "a rename neither fades nor counts toward a fade" {
   (to, before, after) = each((35, [10, 8, 8], [5, 4, 5]), (5, [8, 10, 8], [5, 5, 4]))
-  var map = three_keys(Weights { keys: [8, 8, 8] }, Options { ..manual, fade_every: :lookups(2) })
+  var map = tens(3, Weights { keys: [8, 8, 8] }, Options { ..manual, fade_every: :lookups(2) })
   for _ in 0..2 { _ = map.get(10) }
   map.rename(30, to)
   expect map.stats().fades == 0 and map.weights().keys == before.list()
@@ -62,7 +57,7 @@ test "a rename neither fades nor counts toward a fade" {
 }
 
 test "a rename neither starts a review nor counts toward one" {
-  var map = three_keys(Weights { keys: [0, 0, 0] }, Options { review_every: 4 })
+  var map = tens(3, Weights { keys: [0, 0, 0] }, Options { review_every: 4 })
   _ = map.get(30)
   map.rename(10, each(11, 25, 35))
   expect map.stats().rebuilds == 0
@@ -72,7 +67,7 @@ test "a rename neither starts a review nor counts toward one" {
 
 test "a key that passes no other keeps its place in the tree, and its gaps keep their weights" {
   weights = Weights { keys: [1, 100, 1], gaps: [1, 9, 2, 4] }
-  var map = three_keys(weights)
+  var map = tens(3, weights)
   to = each(11, 29)
   map.rename(20, to)
   expect map.comparisons_for(to) == 1 and map.weights() == weights
@@ -80,7 +75,7 @@ test "a key that passes no other keeps its place in the tree, and its gaps keep 
 
 test "a key that passes others takes its weight along, joins its old gaps and splits its new one" {
   weights = Weights { keys: [7, 5, 9], gaps: [11, 2, 4, 21] }
-  var up = three_keys(weights), down = three_keys(weights)
+  var up = tens(3, weights), down = tens(3, weights)
   up.rename(10, 35)
   expect up.entries() == [(20, 2), (30, 3), (35, 1)]
   expect up.weights() == Weights { keys: [5, 9, 7], gaps: [13, 4, 11, 10] }
@@ -98,14 +93,14 @@ test "renaming a key back doesn't restore the weights of its gaps" {
 }
 
 test "a popular key that passes others is back on top after the next review" {
-  var map = three_keys(Weights { keys: [100, 10, 1] }, Options { review_every: 1 })
+  var map = tens(3, Weights { keys: [100, 10, 1] }, Options { review_every: 1 })
   map.rename(10, 35)
   expect map.comparisons_for(35) == 3 and map.stats().rebuilds == 0
   expect map.get(20) == 2 and map.comparisons_for(35) == 1
 }
 
 test "a rename works when lookups have taken the weights past 2^62" {
-  var map = three_keys(Weights { keys: [1 << 62, 0, 0] })
+  var map = tens(3, Weights { keys: [1 << 62, 0, 0] })
   _ = map.get(10)
   map.rename(10, 35)
   expect map.weights().keys == [0, 0, (1 << 62) + 1] and map.total_weight() == (1 << 62) + 1

@@ -1,13 +1,9 @@
 // When reviews fall due, to the comparison. A user can only see a review by the rebuild that it
 // makes, so these maps are given a large saving, and then wait for it to be noticed.
 import demandtree { DemandMap, Options }
-import ./helpers { root_key }
+import ./helpers { root_key, tens }
 
 const heavy_key = -1
-
-fn balanced(key_count: Size, options: Options) -> DemandMap<Int, Int> {
-  DemandMap.of(List.filled_by(key_count, key => (key, 0)), options: options)
-}
 
 // Hangs a very popular key at the bottom of the tree, and returns its depth.
 fn bury_heavy_key(edit map: DemandMap<Int, Int>) -> Int {
@@ -41,20 +37,20 @@ test "the default interval is n² for an exact map, 64n for a larger one, and at
     (16, 0, 1024),
   )
 
-  var map = balanced(key_count - 1, Options { exact_limit })
+  var map = tens(key_count - 1, options: Options { exact_limit })
   depth = bury_heavy_key(edit map)
   expect comparisons_until_rebuilt(edit map) == interval - depth
 }
 
 test "the user's interval replaces the default, whether it's shorter or longer" {
   interval = each(20, 5000)
-  var map = balanced(40, Options { review_every: interval, exact_limit: each(0, 100) })
+  var map = tens(40, options: Options { review_every: interval, exact_limit: each(0, 100) })
   depth = bury_heavy_key(edit map)
   expect comparisons_until_rebuilt(edit map) == interval - depth
 }
 
 test "a review that doesn't rebuild starts the count again" {
-  var map = balanced(7, Options { review_every: 100 })
+  var map = tens(7, options: Options { review_every: 100 })
   spend_comparisons(edit map, 100 * each(1, 2) + 30)
   depth = bury_heavy_key(edit map)
   expect map.stats().rebuilds == 0
@@ -62,8 +58,8 @@ test "a review that doesn't rebuild starts the count again" {
 }
 
 test "a rebuild starts the count again, whether or not it was asked for" {
-  var map = balanced(7, Options { review_every: 100 })
-  _ = map.insert(7, 0, weight: 1000)
+  var map = tens(7, options: Options { review_every: 100 })
+  _ = map.insert(80, 0, weight: 1000)
   if each(true, false) { _ = map.rebuild() } else { _ = comparisons_until_rebuilt(edit map) }
   depth = bury_heavy_key(edit map)
   expect map.stats().rebuilds == 1
@@ -71,22 +67,22 @@ test "a rebuild starts the count again, whether or not it was asked for" {
 }
 
 test "a miss counts toward the next review" {
-  var map = balanced(7, Options { review_every: 100 })
+  var map = tens(7, options: Options { review_every: 100 })
   depth = bury_heavy_key(edit map)
   expect map.get(99) is none and not map.has(99)
   expect comparisons_until_rebuilt(edit map) == 100 - depth - 2 * 3
 }
 
 test "reading the map, replacing a value and removing a key leave the count alone" {
-  var map = balanced(7, Options { review_every: 100 })
+  var map = tens(7, options: Options { review_every: 100 })
   depth = bury_heavy_key(edit map)
-  expect map.peek(6) == 0 and map.rank(6) == 7 and map.report().saving > 0
-  expect map.insert(6, 1) == 0 and map.remove(6) == 1 and map.remove(6) is none
+  expect map.peek(70) == 7 and map.rank(70) == 7 and map.report().saving > 0
+  expect map.insert(70, 1) == 7 and map.remove(70) == 1 and map.remove(70) is none
   expect comparisons_until_rebuilt(edit map) == 100 - depth
 }
 
 test "a fade starts no review, and leaves the count alone" {
-  var map = balanced(7, Options { review_every: 100 })
+  var map = tens(7, options: Options { review_every: 100 })
   depth = bury_heavy_key(edit map)
   expect map.fade() > 0 and map.stats().rebuilds == 0
   expect comparisons_until_rebuilt(edit map) == 100 - depth
@@ -94,16 +90,16 @@ test "a fade starts no review, and leaves the count alone" {
 
 test "an insert runs the review that its depth makes due" {
   (review_every, rebuilds) = each((4, 1), (5, 0))
-  var map = balanced(7, Options { review_every })
+  var map = tens(7, options: Options { review_every })
   _ = bury_heavy_key(edit map)
   expect map.stats().rebuilds == rebuilds and map.stats().comparisons == 0
 }
 
 test "a removal never starts a review, even when it shortens the interval to less than the count" {
-  var map = balanced(39, Options {})
+  var map = tens(39)
   _ = bury_heavy_key(edit map)
   spend_comparisons(edit map, 1500)
-  for key in 30..39 { _ = map.remove(key) }
+  for key in 310..=390 by 10 { _ = map.remove(key) }
   expect map.stats().rebuilds == 0
   expect comparisons_until_rebuilt(edit map) == 1
 }
@@ -111,7 +107,7 @@ test "a removal never starts a review, even when it shortens the interval to les
 // The third key would hang at depth 3 in each of these orders.
 test "a new key's depth counts as it is once the key is placed" {
   (keys, depths) = each(([1, 2, 3], 1 + 2 + 2), ([3, 2, 1], 1 + 2 + 2), ([1, 3, 2], 1 + 2 + 1))
-  var map = balanced(0, Options { review_every: 100 })
+  var map = tens(0, options: Options { review_every: 100 })
   for key in keys { _ = map.insert(key, 0) }
   depth = bury_heavy_key(edit map)
   expect comparisons_until_rebuilt(edit map) == 100 - depths - depth
@@ -119,13 +115,13 @@ test "a new key's depth counts as it is once the key is placed" {
 
 // As a chain, these three would cost 6, and a rebuild would save 1.
 test "a review judges the tree with the new key in place" {
-  var map = balanced(0, Options { review_every: 1, rebuild_above: :comparisons(0) })
+  var map = tens(0, options: Options { review_every: 1, rebuild_above: :comparisons(0) })
   for key in 1..=3 { _ = map.insert(key, 0) }
   expect map.stats().rebuilds == 0 and map.report().current_cost == 5
 }
 
 test "keys that are inserted in order need no review to be as cheap as a rebuild makes them" {
-  var map = balanced(0, Options { review_every: each(none, some(Size(200 * 201 / 2))) })
+  var map = tens(0, options: Options { review_every: each(none, some(Size(200 * 201 / 2))) })
   for key in 0..200 { _ = map.insert(key, 0) }
   expect map.stats().rebuilds == 0 and map.report().rebuilt_cost == 1353
   expect map.report().current_cost == 1353
