@@ -1,3 +1,4 @@
+// Building a map, and reading and changing its entries. Each other subject has a file in tests/.
 import ./tests/helpers { ignoring_case, tens }
 
 test "lookups are counted for the key that they hit or the gap where they miss" {
@@ -166,113 +167,6 @@ test "a range has its low key and not its high one" {
   expect map.range(20, 40).map(entry => entry.0) == [20, 30]
   expect map.range(15, 99).size == 4 and map.range(40, 20).is_empty()
   expect map.rank(5) == 0 and map.rank(30) == 2 and map.rank(51) == 5
-}
-
-test "a report says what a rebuild then saves" {
-  var map = tens(3)
-  for _ in 0..10 { _ = map.get(30) }
-  expected = Report {
-    method: :exact,
-    total_weight: 13,
-    current_cost: 25,
-    rebuilt_cost: 16,
-    saving: 9,
-  }
-
-  expect map.report() == expected and map.comparisons_for(30) == 2
-  expect map.rebuild() == expected and map.comparisons_for(30) == 1
-  expect map.report().saving == 0 and map.stats().rebuilds == 1
-}
-
-test "the label changes as the map crosses the size limit" {
-  var map = tens(2, options: Options { exact_limit: 2 })
-  _ = map.insert(5, 100)
-  expect map.rebuild().method == :approximate and map.stats().last_build == :approximate
-  _ = map.remove(5)
-  expect map.rebuild().method == :exact and map.stats().last_build == :exact
-}
-
-test "an approximation doesn't replace a better tree" {
-  weights = Weights { keys: List.filled_by(300, i => i * i % 101) }
-  var map = tens(300, weights, Options { exact_limit: 300 })
-  _ = map.insert(5, 100, weight: 0)
-  current_cost = map.report().current_cost
-  approximated = DemandMap.of(copy map.entries(), map.weights(), Options { exact_limit: 0 })
-  expect approximated.report().current_cost > current_cost
-  expect map.rebuild().saving == 0 and map.report().current_cost == current_cost
-  expect map.stats().rebuilds == 1 and map.stats().last_build == :approximate
-}
-
-test "a rebuild that keeps the current tree lets later inserts rotate its added keys" {
-  weights = Weights { keys: List.filled_by(300, i => i * i % 101) }
-  var map = tens(300, weights, Options { exact_limit: 300, rebuild_above: :manual })
-  _ = map.insert(5, 100, weight: 0)
-  comparisons = map.comparisons_for(5)
-  expect map.rebuild().saving == 0
-  for key in reverse 0..5 { _ = map.insert(key, 200) }
-  expect map.comparisons_for(2) == comparisons and map.comparisons_for(5) == comparisons + 2
-}
-
-test "a lopsided tree with no weight is only balanced on request, since that saves nothing" {
-  options = Options { review_every: 1, exact_limit: each(0, 100) }
-  var map = tens(1, Weights { keys: [0] }, options)
-  for key in 11..=72 { _ = map.insert(key, 0, weight: 0) }
-  expect map.comparisons_for(10) == 1 and map.comparisons_for(72) == 7
-  expect map.rebuild().saving == 0 and map.comparisons_for(10) == 6 and map.comparisons_for(72) == 6
-}
-
-// With three keys, n lookups of the last make the cost 5 + 2n. A rebuild would save n - 1.
-fn lookups_until_rebuilt(rebuild_above: Threshold) -> Int? {
-  var map = tens(3, options: Options { rebuild_above, review_every: 1 })
-  for lookups in 1..=1000 {
-    expect map.get(30) == 3
-    if map.stats().rebuilds > 0 { return lookups }
-  }
-
-  none
-}
-
-test "a saving has to exceed the threshold, and not just reach it" {
-  expect lookups_until_rebuilt(:comparisons(0)) == 2
-  expect lookups_until_rebuilt(:comparisons(10)) == 12
-  expect lookups_until_rebuilt(:percent(0)) == 2
-  expect lookups_until_rebuilt(:percent(40)) == 16  // After 15, it would save just 14 of 35.
-  expect lookups_until_rebuilt(:percent(100)) is none
-  expect lookups_until_rebuilt(:manual) is none
-}
-
-test "by default, a saving has to exceed 5% of the cost" {
-  var map = tens(1, Weights { keys: [1800] }, Options { review_every: 1 })
-  _ = map.insert(20, 100, weight: 2100)
-  expect map.report().saving == 300 and map.report().current_cost == 6000
-  expect map.stats().rebuilds == 0
-  expect map.get(20) == 100 and map.stats().rebuilds == 1
-}
-
-test "a saving is noticed at the next review" {
-  (review_every, lookups) = each((some(Size(40)), 20), (none, 500))
-  var map = tens(3, options: Options { review_every })
-  for _ in 1..lookups { _ = map.has(30) }
-  expect map.stats().rebuilds == 0
-  _ = map.has(30)
-  expect map.stats().rebuilds == 1 and map.comparisons_for(30) == 1
-}
-
-test "the map follows its traffic when that moves" {
-  var map = tens(100, options: Options { exact_limit: each(0, 100) })
-  for _ in 0..2000 { _ = map.has(10) }
-  expect map.comparisons_for(10) == 1
-
-  // The last gap moves up below key 10, and then above it once it's the heavier of the two.
-  for _ in 0..20_000 { _ = map.has(1001) }
-  expect map.comparisons_for(1001) == 1 and map.stats().rebuilds == 3
-}
-
-test "keys that are inserted in order don't stay a chain" {
-  var map = tens(0)
-  for key in 0..200 { _ = map.insert(key, 0) }
-  for key in 0..5000 { _ = map.has(key % 200) }
-  expect List.filled_by(200, key => map.comparisons_for(key)).max() == 8
 }
 
 // The map in README.md's first example, after this many gets of "washer".

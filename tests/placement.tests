@@ -1,6 +1,6 @@
 // Where new keys go, and what that does to the comparisons that lookups take.
 import demandtree { Options, Weights }
-import ./helpers { dearest_lookup, manual, tens }
+import ./helpers { dearest_lookup, key_costs, manual, tens }
 
 type Arrival = ascending | descending | from_both_ends
 
@@ -65,4 +65,18 @@ test "keys with no weight are cheap to find, though no rebuild would save anythi
   var map = tens(0, options: Options { review_every: 1 })
   for key in 0..=62 { _ = map.insert(10 * key, 0, weight: 0) }
   expect map.stats().rebuilds == 0 and dearest_lookup(map) <= 12
+}
+
+test "keys that are inserted in order need no review to be as cheap as a rebuild makes them" {
+  var map = tens(0, options: Options { review_every: each(none, some(Size(200 * 201 / 2))) })
+  for key in 0..200 { _ = map.insert(key, 0) }
+  expect map.stats().rebuilds == 0 and map.report().rebuilt_cost == 1353
+  expect map.report().current_cost == 1353
+}
+
+test "keys that are inserted in order are as shallow as a balanced tree's after even traffic" {
+  var map = tens(0)
+  for key in 0..200 { _ = map.insert(key, 0) }
+  for key in 0..5000 { _ = map.has(key % 200) }
+  expect key_costs(map).max() == 8
 }

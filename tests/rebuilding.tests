@@ -1,7 +1,61 @@
-// Rebuilds above the exact limit, which keep the current tree if the approximation would cost more.
-import demandtree { DemandMap, Options, Weights }
+// What a rebuild reports and does. Above the exact limit, it keeps the current tree if the
+// approximation would cost more.
+import demandtree { DemandMap, Options, Report, Weights }
 import random
 import ./helpers { dearest_lookup, key_costs, lookup_costs, root_key, tens }
+
+test "a report says what a rebuild then saves" {
+  var map = tens(3)
+  for _ in 0..10 { _ = map.get(30) }
+  expected = Report {
+    method: :exact,
+    total_weight: 13,
+    current_cost: 25,
+    rebuilt_cost: 16,
+    saving: 9,
+  }
+
+  expect map.report() == expected and map.comparisons_for(30) == 2
+  expect map.rebuild() == expected and map.comparisons_for(30) == 1
+  expect map.report().saving == 0 and map.stats().rebuilds == 1
+}
+
+test "the label changes as the map crosses the size limit" {
+  var map = tens(2, options: Options { exact_limit: 2 })
+  _ = map.insert(5, 100)
+  expect map.rebuild().method == :approximate and map.stats().last_build == :approximate
+  _ = map.remove(5)
+  expect map.rebuild().method == :exact and map.stats().last_build == :exact
+}
+
+test "a lopsided tree with no weight is only balanced on request, since that saves nothing" {
+  options = Options { review_every: 1, exact_limit: each(0, 100) }
+  var map = tens(1, Weights { keys: [0] }, options)
+  for key in 11..=72 { _ = map.insert(key, 0, weight: 0) }
+  expect map.comparisons_for(10) == 1 and map.comparisons_for(72) == 7
+  expect map.rebuild().saving == 0 and map.comparisons_for(10) == 6 and map.comparisons_for(72) == 6
+}
+
+test "an approximation doesn't replace a better tree" {
+  weights = Weights { keys: List.filled_by(300, i => i * i % 101) }
+  var map = tens(300, weights, Options { exact_limit: 300 })
+  _ = map.insert(5, 100, weight: 0)
+  current_cost = map.report().current_cost
+  approximated = DemandMap.of(copy map.entries(), map.weights(), Options { exact_limit: 0 })
+  expect approximated.report().current_cost > current_cost
+  expect map.rebuild().saving == 0 and map.report().current_cost == current_cost
+  expect map.stats().rebuilds == 1 and map.stats().last_build == :approximate
+}
+
+test "a rebuild that keeps the current tree lets later inserts rotate its added keys" {
+  weights = Weights { keys: List.filled_by(300, i => i * i % 101) }
+  var map = tens(300, weights, Options { exact_limit: 300, rebuild_above: :manual })
+  _ = map.insert(5, 100, weight: 0)
+  comparisons = map.comparisons_for(5)
+  expect map.rebuild().saving == 0
+  for key in reverse 0..5 { _ = map.insert(key, 200) }
+  expect map.comparisons_for(2) == comparisons and map.comparisons_for(5) == comparisons + 2
+}
 
 // A map of 2,000 keys, where the key 10k weighs `scale` / k.
 fn skewed(scale: Int, options: Options = Options {}) -> DemandMap<Int, Int> {

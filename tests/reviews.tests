@@ -1,6 +1,6 @@
-// When reviews fall due, to the comparison. A user can only see a review by the rebuild that it
-// makes, so these maps are given a large saving, and then wait for it to be noticed.
-import demandtree { DemandMap, Options }
+// When reviews fall due, to the comparison, and what saving makes one rebuild. A user can only see
+// a review by its rebuild, so most of these maps get a large saving, and wait for it to be noticed.
+import demandtree { DemandMap, Options, Threshold, Weights }
 import ./helpers { root_key, tens }
 
 const heavy_key = -1
@@ -120,9 +120,49 @@ test "a review judges the tree with the new key in place" {
   expect map.stats().rebuilds == 0 and map.report().current_cost == 5
 }
 
-test "keys that are inserted in order need no review to be as cheap as a rebuild makes them" {
-  var map = tens(0, options: Options { review_every: each(none, some(Size(200 * 201 / 2))) })
-  for key in 0..200 { _ = map.insert(key, 0) }
-  expect map.stats().rebuilds == 0 and map.report().rebuilt_cost == 1353
-  expect map.report().current_cost == 1353
+test "a saving is noticed at the next review" {
+  (review_every, lookups) = each((some(Size(40)), 20), (none, 500))
+  var map = tens(3, options: Options { review_every })
+  for _ in 1..lookups { _ = map.has(30) }
+  expect map.stats().rebuilds == 0
+  _ = map.has(30)
+  expect map.stats().rebuilds == 1 and map.comparisons_for(30) == 1
+}
+
+// With three keys, n lookups of the last make the cost 5 + 2n. A rebuild would save n - 1.
+fn lookups_until_rebuilt(rebuild_above: Threshold) -> Int? {
+  var map = tens(3, options: Options { rebuild_above, review_every: 1 })
+  for lookups in 1..=1000 {
+    expect map.get(30) == 3
+    if map.stats().rebuilds > 0 { return lookups }
+  }
+
+  none
+}
+
+test "a saving has to exceed the threshold, and not just reach it" {
+  expect lookups_until_rebuilt(:comparisons(0)) == 2
+  expect lookups_until_rebuilt(:comparisons(10)) == 12
+  expect lookups_until_rebuilt(:percent(0)) == 2
+  expect lookups_until_rebuilt(:percent(40)) == 16  // After 15, it would save just 14 of 35.
+  expect lookups_until_rebuilt(:percent(100)) is none
+  expect lookups_until_rebuilt(:manual) is none
+}
+
+test "by default, a saving has to exceed 5% of the cost" {
+  var map = tens(1, Weights { keys: [1800] }, Options { review_every: 1 })
+  _ = map.insert(20, 100, weight: 2100)
+  expect map.report().saving == 300 and map.report().current_cost == 6000
+  expect map.stats().rebuilds == 0
+  expect map.get(20) == 100 and map.stats().rebuilds == 1
+}
+
+test "the map follows its traffic when that moves" {
+  var map = tens(100, options: Options { exact_limit: each(0, 100) })
+  for _ in 0..2000 { _ = map.has(10) }
+  expect map.comparisons_for(10) == 1
+
+  // The last gap moves up below key 10, and then above it once it's the heavier of the two.
+  for _ in 0..20_000 { _ = map.has(1001) }
+  expect map.comparisons_for(1001) == 1 and map.stats().rebuilds == 3
 }
