@@ -266,9 +266,7 @@ pub fn DemandMap.entries(self) -> [(K, V)] { @entries }
 
 // The entries whose keys are at least `low` and less than `high`, in ascending order.
 pub fn DemandMap.range(self, low: K, high: K) -> [(K, V)] {
-  claim if @has_total_order()
-      and (every entry in @entries { @compare(entry.0, low) returns _ })
-      and (every entry in @entries { @compare(entry.0, high) returns _ }) {
+  claim if @has_total_order() and @can_scan_for(low) and @can_scan_for(high) {
     identical(
       result,
       @entries.filter(entry => not @is_below(entry.0, low) and @is_below(entry.0, high)),
@@ -281,11 +279,13 @@ pub fn DemandMap.range(self, low: K, high: K) -> [(K, V)] {
 
 // The number of keys that are less than this one, which is its position in `entries` if it's there.
 pub fn DemandMap.rank(self, key: K) -> Size {
-  claim if @has_total_order() and every entry in @entries { @compare(entry.0, key) returns _ } {
+  // The proof of `range` needs to know which entries are below the key, and not just how many.
+  claim if @has_total_order() and @can_scan_for(key) {
     every i, entry in @entries { (i < result) == @is_below(entry.0, key) }
   }
 
-  claim if @has_total_order() and every entry in @entries { @compare(entry.0, key) returns _ } {
+  // A caller's own claims rely on this one.
+  claim if @has_total_order() and @can_scan_for(key) {
     result == @entries.count(entry => @is_below(entry.0, key))
   }
 

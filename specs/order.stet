@@ -24,6 +24,14 @@ pub spec fn DemandMap.has_natural_order<K: Owned + Ordered, V: Owned>(self) -> B
 
 pub spec fn DemandMap.is_same_key(self, a: K, b: K) -> Bool { @compare(a, b) == :equal }
 
+// Whether a key can be compared with every entry. The claims of `rank` and `range` describe a scan,
+// which could make a user's order panic on an entry that binary search never looks at.
+spec fn DemandMap.can_scan_for(self, key: K) -> Bool {
+  // Only an `if` with no `else` can ask whether a stored function returns.
+  would_panic = if every entry in @entries { @compare(entry.0, key) returns _ } { false }
+  not would_panic
+}
+
 // Whether `a` comes before `b`. This is true if comparing them would panic, since `count` and
 // `filter` need a test that can't.
 spec fn DemandMap.is_below(self, a: K, b: K) -> Bool {
