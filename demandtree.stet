@@ -77,6 +77,9 @@ pub fn DemandMap.of<K: Owned + Ordered + Key, V: Owned>(
     == ((every i in 1..entries.size { entries[i - 1].0 < entries[i].0 })
       and are_valid(weights, entries.size))
   claim if succeeds { result.is_built_from(old entries, weights, options) }
+
+  // `stet prove` calls this empty because the demo and test/large.stet store no other order, so it
+  // holds of any map in those programs. It isn't empty in proved.stet, which has other orders.
   claim if succeeds { result.has_total_order() and result.has_natural_order() }
 
   DemandMap.ordered_by(natural_order, entries, weights, options)
@@ -301,6 +304,8 @@ fn DemandMap.bisect(self, key: K) -> Size {
 
   var first: Size = 0, size = @entries.size
   while size > 0 {
+    // `stet prove` prints "Not proved" for these three because the demo never reaches this loop.
+    // They are proved, as `stet prove proved.stet` shows.
     invariant 0 <= size and first + size <= @entries.size
     invariant first == 0
       or @compare(@entries[first - 1].0, key) == :less

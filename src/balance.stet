@@ -27,6 +27,10 @@ pub fn Balance.new(shape: Shape) -> Balance {
 }
 
 // Puts a new key in a gap of the tree, and returns its depth.
+//
+// This is `internal` because a release proves each `proved require` on a `pub` function that it
+// reaches. Any program that inserted a key would then have to prove the map's claims again, with
+// its own order, and couldn't be released if that order defeated the prover.
 internal fn Balance.insert_key(edit self, edit shape: Shape, gap: Size) -> Size {
   require gap <= shape.key_count()
   proved require @fits(shape)
@@ -79,7 +83,8 @@ internal fn Balance.insert_key(edit self, edit shape: Shape, gap: Size) -> Size 
   shape.search(key => order.natural(gap, key)).comparisons
 }
 
-// Takes a key out of the tree. A key that moves up into its node takes that node's level.
+// Takes a key out of the tree. A key that moves up into its node takes that node's level. This is
+// `internal` for the same reason as `insert_key`.
 internal fn Balance.remove_key(edit self, edit shape: Shape, key: Size) {
   require key < shape.key_count()
   proved require @fits(shape)
