@@ -11,7 +11,7 @@ import ./src/limit { key_after_move }
 import ./src/order
 import ./src/policy
 import ./src/shape { Search, Shape, depth, every_depth_is_within_limit, without_key }
-import ./src/traffic { Place, is_joined, is_moved, is_split }
+import ./src/traffic { Place, gap_slot, is_joined, is_moved, is_split, key_slot }
 import ./src/weights {
   are_valid, from_traffic, is_as_given, max_total_weight, to_traffic, total_of,
 }

@@ -5,7 +5,7 @@ part of demandtree
 // A key's weight, or none if it isn't in the map.
 pub spec fn DemandMap.weight_of(self, key: K) -> Int? {
   :key(position) = @locate(key) else return none
-  @index.traffic.weights[2 * position + 1]
+  @index.traffic.weights[key_slot(position)]
 }
 
 // All the weight that the map has or has dropped, less its hits and misses. So long as none is lost

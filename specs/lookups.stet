@@ -17,13 +17,13 @@ pub spec fn DemandMap.has_added_weight_by_key_order(self, before: DemandMap<K, V
   weights = @index.traffic.weights
   if weights.size != before.index.traffic.weights.size { return false }
   are_keys_right = every i, entry in @entries {
-    weights[2 * i + 1]
-      == before.index.weight_at_lookup(2 * i + 1) + if @is_same_key(key, entry.0) { 1 } else { 0 }
+    weights[key_slot(i)]
+      == before.index.weight_at_lookup(key_slot(i)) + if @is_same_key(key, entry.0) { 1 } else { 0 }
   }
 
   are_gaps_right = every i in 0..=@entries.size {
-    weights[2 * i]
-      == before.index.weight_at_lookup(2 * i) + if @falls_in_gap(key, i) { 1 } else { 0 }
+    weights[gap_slot(i)]
+      == before.index.weight_at_lookup(gap_slot(i)) + if @falls_in_gap(key, i) { 1 } else { 0 }
   }
 
   are_keys_right and are_gaps_right

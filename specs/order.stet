@@ -56,6 +56,6 @@ spec fn ascend<K: Owned, V: Owned>(entries: [(K, V)], compare: fn(K, K) -> Order
 // Whether each entry is on the side of this key that the place says it is.
 spec fn DemandMap.belongs_at(self, key: K, place: Place) -> Bool {
   every i, entry in @entries {
-    @compare(key, entry.0) == order.natural(place.slot(), 2 * i + 1)
+    @compare(key, entry.0) == order.natural(place.slot(), key_slot(i))
   }
 }

@@ -6,7 +6,7 @@
 
 import ./exact
 import ./shape { Shape }
-import ./traffic { Traffic, Weight, run_weight }
+import ./traffic { Place, Traffic, Weight, run_weight }
 
 // A larger sample gives a slightly cheaper tree, and takes proportionally longer.
 const sample_size = 32
@@ -48,12 +48,15 @@ fn sample(totals: [Weight], low: Size, high: Size) -> List<Size> {
   claim every key in result { low <= key < high }
 
   whole = i128(run_weight(totals, low, high))
+  first_slot = Place.gap(low).slot()
+  last_slot = Place.gap(high).slot()
   var keys = List<Size>()
   for step in 1..sample_size {
     invariant every key in keys { low <= key < high }
 
-    target = totals[2 * low] + Int(whole * step / sample_size)
-    slot = 2 * low + totals[2 * low + 1..2 * high + 1].partition_point(total => total <= target)
+    target = totals[first_slot] + Int(whole * step / sample_size)
+    slot =
+      first_slot + totals[first_slot + 1..last_slot + 1].partition_point(total => total <= target)
     for key in [(slot - 1).floor_div(2), slot / 2] {
       if low <= key < high { keys.push_unique(key) }
     }
@@ -72,5 +75,10 @@ fn traffic_around(keys: [Size], totals: [Weight], low: Size, high: Size) -> Traf
     Weight(run_weight(totals, start, end))
   })
 
-  Traffic.new(keys.map(key => Weight(totals[2 * key + 2] - totals[2 * key + 1])), gaps)
+  key_weights = keys.map(key => {
+    slot = Place.key(key).slot()
+    Weight(totals[slot + 1] - totals[slot])
+  })
+
+  Traffic.new(key_weights, gaps)
 }

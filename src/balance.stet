@@ -36,7 +36,7 @@ internal fn Balance.insert_key(edit self, edit shape: Shape, gap: Size) -> Size 
   proved require @fits(shape)
   claim @fits(shape) and shape.key_count() == (old shape).key_count() + 1
   claim shape.nodes == (old self).placed(old shape, gap)
-  claim result == depth(shape.nodes, 2 * gap + 1)
+  claim result == depth(shape.nodes, key_slot(gap))
   claim @has_one_more_added(old self)
     and @has_spared_others(shape.nodes, old self, old shape.nodes, gap)
 
@@ -206,14 +206,14 @@ pub spec fn Balance.has_spared_others(
   old_nodes: [Int],
   gap: Int,
 ) -> Bool {
-  are_all_near = every slot in 0..=2 * nodes.size {
+  are_all_near = every slot in 0..=gap_slot(nodes.size) {
     depth(nodes, slot) <= depth(old_nodes, slot_before_insert(slot, gap)) + 1
   }
 
   are_all_near and every key in 0..old_nodes.size {
     if before.is_built(key) {
       @is_built(key_after_insert(key, gap))
-        and depth(nodes, 2 * key_after_insert(key, gap) + 1) == depth(old_nodes, 2 * key + 1)
+        and depth(nodes, key_slot(key_after_insert(key, gap))) == depth(old_nodes, key_slot(key))
     }
   }
 }
@@ -228,7 +228,7 @@ pub spec fn Balance.has_only_lifted(
 ) -> Bool {
   every key in 0..old_nodes.size {
     if key != removed {
-      depth(nodes, 2 * key_after_removal(key, removed) + 1) <= depth(old_nodes, 2 * key + 1)
+      depth(nodes, key_slot(key_after_removal(key, removed))) <= depth(old_nodes, key_slot(key))
         and (@is_built(key_after_removal(key, removed)) or not before.is_built(key))
     }
   }
@@ -246,7 +246,7 @@ pub spec fn Balance.has_spared_unmoved(
 ) -> Bool {
   every key in 0..old_nodes.size {
     moved = key_after_move(key, from, to)
-    added = depth(nodes, 2 * moved + 1) - depth(old_nodes, 2 * key + 1)
+    added = depth(nodes, key_slot(moved)) - depth(old_nodes, key_slot(key))
     key == from or if before.is_built(key) { @is_built(moved) and added <= 0 } else { added <= 1 }
   }
 }

@@ -3,7 +3,7 @@
 part proofs/cost
 
 import ./shape { Shape, depth, is_tree }
-import ./traffic { Traffic, run_weight, weight_before, weight_of_run }
+import ./traffic { Traffic, gap_slot, key_slot, run_weight, weight_before, weight_of_run }
 
 // A cost is a weight times a depth, which may not fit in an Int.
 pub type Cost = i128

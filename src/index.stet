@@ -8,7 +8,9 @@ import ./cost { Cost, cost_of, weighted_depth }
 import ./exact { is_cheapest }
 import ./policy { Method, Options, calls_for_fade, calls_for_review, saves_enough }
 import ./shape { Balance, Search, Shape, depth, without_key }
-import ./traffic { Percent, Place, Traffic, Weight, faded, is_faded, is_joined, is_moved, is_split }
+import ./traffic {
+  Percent, Place, Traffic, Weight, faded, is_faded, is_joined, is_moved, is_split, key_slot,
+}
 
 // What has happened since the map was made. Weights that the user supplied aren't lookups.
 pub data Stats {

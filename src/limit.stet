@@ -4,6 +4,7 @@
 part proofs/depths, proofs/limit
 
 import ./shape { depth, is_tree }
+import ./traffic { gap_slot, key_slot }
 import ./tree { Tree, mended, tree_of }
 
 // The most comparisons that a lookup took just after the tree was built, and the keys added since.
@@ -39,7 +40,7 @@ pub spec fn History.allows(self, tree: Tree) -> Bool {
 
 // Where a search ended before a key was put in this gap, if it now ends at this slot.
 pub spec fn slot_before_insert(slot: Int, gap: Int) -> Int {
-  if slot < 2 * gap { slot } else { max(slot - 2, 2 * gap) }
+  if slot < gap_slot(gap) { slot } else { max(slot - 2, gap_slot(gap)) }
 }
 
 pub spec fn key_after_insert(key: Int, gap: Int) -> Int {

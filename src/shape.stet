@@ -6,7 +6,7 @@ import ./limit {
   History, height, key_after_insert, key_after_move, key_after_removal, slot_before_insert,
 }
 import ./order { Order }
-import ./traffic { Place, Traffic }
+import ./traffic { Place, Traffic, gap_slot, key_slot }
 import ./tree { Tree, is_stored, lists_give_tree, tree_gives_lists, tree_of }
 
 // The nodes are listed in preorder, each as the size of its left subtree. So every subtree is a
@@ -32,7 +32,7 @@ pub fn Shape.key_count(self) -> Size { @nodes.size }
 
 // Follows the tree from its root. `order_at(i)` compares the wanted key with key i.
 pub fn Shape.search(self, order_at: fn(Size) -> Order) -> Search {
-  claim result.place.slot() <= 2 * @key_count()
+  claim result.place.slot() <= gap_slot(@key_count())
   claim result.comparisons == depth(@nodes, result.place.slot())
   claim match result.place {
     :key(i) => order_at(i) == :equal
@@ -47,8 +47,8 @@ pub fn Shape.search(self, order_at: fn(Size) -> Order) -> Search {
     // The wanted key lies between the two keys that are just outside the subtree.
     invariant first == 0 or order_at(first - 1) == :greater
     invariant first + subtree.size == @nodes.size or order_at(first + subtree.size) == :less
-    invariant every slot in 2 * first..=2 * (first + subtree.size) {
-      depth(@nodes, slot) == comparisons + depth(subtree, slot - 2 * first)
+    invariant every slot in gap_slot(first)..=gap_slot(first + subtree.size) {
+      depth(@nodes, slot) == comparisons + depth(subtree, slot - gap_slot(first))
     }
 
     left_size = subtree[0]
@@ -148,7 +148,7 @@ pub spec fn depth(nodes: [Int], slot: Int) -> Int {
 
   left_size = nodes.first() else return 0
   if not (0 <= left_size < nodes.size) { return 0 }
-  root = 2 * left_size + 1
+  root = key_slot(left_size)
   if slot == root { return 1 }
   if slot < root { return 1 + depth(nodes[1..1 + left_size], slot) }
   1 + depth(nodes[1 + left_size..], slot - root - 1)

@@ -10,13 +10,23 @@ pub type Percent = Int where 0 <= it <= 100
 // Where a lookup ends. Gap i is just before key i, and one more gap follows the last key.
 pub type Place = key(Size) | gap(Size)
 
-// Places are numbered in order: gap 0, key 0, gap 1, and so on.
+// Places are numbered in order: gap 0, key 0, gap 1, and so on. A place's number is its slot.
 pub fn Place.slot(self) -> Int {
+  claim result == match self {
+    :gap(index) => gap_slot(index)
+    :key(index) => key_slot(index)
+  }
+
   match self {
     :gap(index) => 2 * index
     :key(index) => 2 * index + 1
   }
 }
+
+// Claims and proofs use these, since their positions may be any Int, and a Place only holds a Size.
+// They stay apart from `Place.slot`, so that one slip can't change both the code and its claims.
+pub spec fn gap_slot(gap: Int) -> Int { 2 * gap }
+pub spec fn key_slot(key: Int) -> Int { 2 * key + 1 }
 
 // There's a weight for each slot, so a run of keys and the gaps around them is one slice.
 pub type Traffic { pub readonly weights: List<Weight>, pub readonly total: Weight }
@@ -26,8 +36,8 @@ pub type Traffic { pub readonly weights: List<Weight>, pub readonly total: Weigh
 pub fn Traffic.new(keys: [Weight], gaps: [Weight]) -> Traffic {
   require gaps.size == keys.size + 1
   claim result.key_count() == keys.size
-  claim every i, weight in keys { result.weights[2 * i + 1] == weight }
-  claim every i, weight in gaps { result.weights[2 * i] == weight }
+  claim every i, weight in keys { result.weights[key_slot(i)] == weight }
+  claim every i, weight in gaps { result.weights[gap_slot(i)] == weight }
   claim result.total == keys.sum() + gaps.sum()
 
   weights = List.filled_by(keys.size + gaps.size, slot => if slot % 2 == 0 {
@@ -57,7 +67,7 @@ pub fn Traffic.insert_key(edit self, gap: Size, weight: Weight) {
   claim is_split(old @weights, @weights, gap, weight)
   claim @total == old @total + weight
 
-  slot = 2 * gap
+  slot = Place.gap(gap).slot()
   upper_half = @weights[slot] / 2
   @weights[slot] -= upper_half
   @weights.insert(slot + 1, weight)
@@ -71,10 +81,10 @@ pub fn Traffic.remove_key(edit self, key: Size) {
   claim is_joined(old @weights, @weights, key)
   claim @total == old @total
 
-  slot = 2 * key
-  gap_after = @weights.remove(slot + 2)
-  key_weight = @weights.remove(slot + 1)
-  @weights[slot] += key_weight + gap_after
+  slot = Place.key(key).slot()
+  gap_after = @weights.remove(slot + 1)
+  key_weight = @weights.remove(slot)
+  @weights[slot - 1] += key_weight + gap_after
 }
 
 // Moves a key to another position. Its weight goes with it, so the gaps that it leaves are joined
@@ -84,7 +94,7 @@ pub fn Traffic.move_key(edit self, from: Size, to: Size) {
   claim is_moved(old @weights, @weights, from, to)
   claim @total == old @total
 
-  weight = replace(edit @weights[2 * from + 1], 0)
+  weight = replace(edit @weights[Place.key(from).slot()], 0)
   @total -= weight
   @remove_key(from)
   @insert_key(to, weight)
@@ -126,12 +136,12 @@ pub fn Traffic.running_totals(self) -> List<Weight> {
 
 // The weight of the keys low..high, with the gaps between them and on either side.
 pub fn run_weight(totals: [Weight], low: Size, high: Size) -> Int {
-  totals[2 * high + 1] - totals[2 * low]
+  totals[Place.gap(high).slot() + 1] - totals[Place.gap(low).slot()]
 }
 
 // What `run_weight` works out, in terms of the weights themselves.
 pub spec fn weight_of_run(weights: [Int], low: Int, high: Int) -> Int {
-  weight_before(weights, 2 * high + 1) - weight_before(weights, 2 * low)
+  weight_before(weights, gap_slot(high) + 1) - weight_before(weights, gap_slot(low))
 }
 
 pub spec fn weight_before(weights: [Int], slot: Int) -> Int {
@@ -145,7 +155,7 @@ pub spec fn are_running_totals(totals: [Int], weights: [Int]) -> Bool {
 
 // Whether a gap's weight was shared evenly around a new key, with all else left alone.
 pub spec fn is_split(before: [Int], after: [Int], gap: Int, key_weight: Int) -> Bool {
-  slot = 2 * gap
+  slot = gap_slot(gap)
   0 <= slot < before.size
     and after
       == before[..slot]
@@ -155,7 +165,7 @@ pub spec fn is_split(before: [Int], after: [Int], gap: Int, key_weight: Int) -> 
 
 // Whether a key's weight and those on either side became one gap's, with all else left alone.
 pub spec fn is_joined(before: [Int], after: [Int], key: Int) -> Bool {
-  slot = 2 * key
+  slot = gap_slot(key)
   0 <= slot < before.size - 2
     and after
       == before[..slot] + [before[slot] + before[slot + 1] + before[slot + 2]] + before[slot + 3..]
@@ -163,7 +173,7 @@ pub spec fn is_joined(before: [Int], after: [Int], key: Int) -> Bool {
 
 // Whether a key's two gaps became one, and its weight went to a new key that split gap `to`.
 pub spec fn is_moved(before: [Int], after: [Int], from: Int, to: Int) -> Bool {
-  slot = 2 * from
+  slot = gap_slot(from)
   if not (0 <= slot < before.size - 2) { return false }
   without_key = before[..slot] + [before[slot] + before[slot + 2]] + before[slot + 3..]
   is_split(without_key, after, to, before[slot + 1])

@@ -1,6 +1,6 @@
 // Weights in the form that a user gives and gets them.
 
-import ./traffic { Traffic, Weight }
+import ./traffic { Place, Traffic, Weight, gap_slot, key_slot }
 
 // The other half of an Int's range is left for the lookups that will be counted.
 pub const max_total_weight = 1 << 62
@@ -52,8 +52,8 @@ pub fn from_traffic(traffic: Traffic) -> Weights {
   claim result.keys is not none and result.gaps is not none and is_as_given(traffic, result)
 
   Weights {
-    keys: List.filled_by(traffic.key_count(), i => Int(traffic.weights[2 * i + 1])),
-    gaps: List.filled_by(traffic.key_count() + 1, i => Int(traffic.weights[2 * i])),
+    keys: List.filled_by(traffic.key_count(), i => Int(traffic.weights[Place.key(i).slot()])),
+    gaps: List.filled_by(traffic.key_count() + 1, i => Int(traffic.weights[Place.gap(i).slot()])),
   }
 }
 
@@ -79,14 +79,14 @@ pub spec fn is_as_given(traffic: Traffic, weights: Weights) -> Bool {
   key_count = traffic.weights.size / 2
   keys_match = match weights.keys {
     some(keys) => keys.size == key_count
-      and every i, weight in keys { traffic.weights[2 * i + 1] == weight }
-    none => every i in 0..key_count { traffic.weights[2 * i + 1] == 1 }
+      and every i, weight in keys { traffic.weights[key_slot(i)] == weight }
+    none => every i in 0..key_count { traffic.weights[key_slot(i)] == 1 }
   }
 
   gaps_match = match weights.gaps {
     some(gaps) => gaps.size == key_count + 1
-      and every i, weight in gaps { traffic.weights[2 * i] == weight }
-    none => every i in 0..key_count + 1 { traffic.weights[2 * i] == 0 }
+      and every i, weight in gaps { traffic.weights[gap_slot(i)] == weight }
+    none => every i in 0..key_count + 1 { traffic.weights[gap_slot(i)] == 0 }
   }
 
   keys_match and gaps_match

@@ -6,7 +6,7 @@ spec fn depth_in(tree: Tree, slot: Int) -> Int {
   claim result >= 0
 
   :node(left, _, right) = tree else return 0
-  root = 2 * left.size() + 1
+  root = key_slot(left.size())
   if slot == root { return 1 }
   1 + if slot < root { depth_in(left, slot) } else { depth_in(right, slot - root - 1) }
 }
@@ -16,13 +16,13 @@ proof fn depth_is_stored(tree: Tree, slot: Int) {
 
   if tree is :node(left, _, right) {
     depth_is_stored(left, slot)
-    depth_is_stored(right, slot - 2 * left.size() - 2)
+    depth_is_stored(right, slot - gap_slot(left.size() + 1))
   }
 }
 
 pub proof fn insert_adds_at_most_one(history: History, tree: Tree, gap: Int, slot: Int) {
   require history.allows(tree) and 0 <= gap <= tree.size()
-  require 0 <= slot <= 2 * tree.size() + 2
+  require 0 <= slot <= gap_slot(tree.size() + 1)
   claim depth(tree.with_key(gap).nodes(), slot)
     <= depth(tree.nodes(), slot_before_insert(slot, gap)) + 1
 
@@ -33,14 +33,14 @@ pub proof fn insert_adds_at_most_one(history: History, tree: Tree, gap: Int, slo
 
 proof fn settling_adds_at_most_one(tree: Tree, gap: Int, slot: Int) {
   require is_layered(tree) and 0 <= gap <= tree.size()
-  require 0 <= slot <= 2 * tree.size() + 2
+  require 0 <= slot <= gap_slot(tree.size() + 1)
   claim depth_in(tree.with_key(gap), slot) <= depth_in(tree, slot_before_insert(slot, gap)) + 1
 
   if tree is :node(left, 0, right) {
     if gap <= left.size() {
-      if slot <= 2 * left.size() + 2 { settling_adds_at_most_one(left, gap, slot) }
-    } else if slot >= 2 * left.size() + 2 {
-      settling_adds_at_most_one(right, gap - left.size() - 1, slot - 2 * left.size() - 2)
+      if slot <= gap_slot(left.size() + 1) { settling_adds_at_most_one(left, gap, slot) }
+    } else if slot >= gap_slot(left.size() + 1) {
+      settling_adds_at_most_one(right, gap - left.size() - 1, slot - gap_slot(left.size() + 1))
     }
   } else {
     rebalancing_adds_at_most_one(tree, gap, slot)
@@ -51,24 +51,24 @@ proof fn settling_adds_at_most_one(tree: Tree, gap: Int, slot: Int) {
 // just one subtree is ever rotated, and that takes only the side without the new key down.
 proof fn rebalancing_adds_at_most_one(tree: Tree, gap: Int, slot: Int) {
   require is_layered(tree) and is_added(tree) and 0 <= gap <= tree.size()
-  require 0 <= slot <= 2 * tree.size() + 2
+  require 0 <= slot <= gap_slot(tree.size() + 1)
 
   spec after = tree.with_leaf(gap).rebalanced(gap)
   spec depth_before = depth_in(tree, slot_before_insert(slot, gap))
   claim depth_in(after, slot) <= depth_before + 1
-  claim if after.level() > tree.level() and not (2 * gap <= slot <= 2 * gap + 2) {
+  claim if after.level() > tree.level() and not (gap_slot(gap) <= slot <= gap_slot(gap + 1)) {
     depth_in(after, slot) <= depth_before
   }
 
   if tree is :node(left, level, right) {
     if gap <= left.size() {
-      if slot <= 2 * left.size() + 2 { rebalancing_adds_at_most_one(left, gap, slot) }
+      if slot <= gap_slot(left.size() + 1) { rebalancing_adds_at_most_one(left, gap, slot) }
 
       // Any rotation here takes only the right side down.
       mending_lowers_one_side(left.with_leaf(gap).rebalanced(gap), level, right, gap, slot)
     } else {
       key = gap - left.size() - 1
-      inner = slot - 2 * left.size() - 2
+      inner = slot - gap_slot(left.size() + 1)
       if inner >= 0 { rebalancing_adds_at_most_one(right, key, inner) }
       mending_lowers_one_side(left, level, right.with_leaf(key).rebalanced(key), gap, slot)
     }
@@ -77,7 +77,7 @@ proof fn rebalancing_adds_at_most_one(tree: Tree, gap: Int, slot: Int) {
 
 proof fn mending_lowers_one_side(left: Tree, level: Int, right: Tree, leaf: Int, slot: Int) {
   spec after = mended(left, level, right, leaf)
-  spec root = 2 * left.size() + 1
+  spec root = key_slot(left.size())
   spec is_on_leaf_side = if leaf < left.size() { slot < root } else { slot > root }
   spec is_rotated = max(left.level(), right.level()) >= level and after.level() == level
   claim level <= after.level()
@@ -92,10 +92,10 @@ pub proof fn insert_leaves_built_key(history: History, tree: Tree, gap: Int, key
 
   spec moved = key_after_insert(key, gap)
   claim tree.with_key(gap).levels()[moved] == 0
-  claim depth(tree.with_key(gap).nodes(), 2 * moved + 1) == depth(tree.nodes(), 2 * key + 1)
+  claim depth(tree.with_key(gap).nodes(), key_slot(moved)) == depth(tree.nodes(), key_slot(key))
 
-  depth_is_stored(tree, 2 * key + 1)
-  depth_is_stored(tree.with_key(gap), 2 * moved + 1)  // The lists match the tree afterward too.
+  depth_is_stored(tree, key_slot(key))
+  depth_is_stored(tree.with_key(gap), key_slot(moved))  // The lists match the tree afterward too.
   settling_leaves_built_key(tree, gap, key)
 }
 
@@ -105,7 +105,7 @@ proof fn settling_leaves_built_key(tree: Tree, gap: Int, key: Int) {
 
   spec moved = key_after_insert(key, gap)
   claim tree.with_key(gap).levels()[moved] == 0
-  claim depth_in(tree.with_key(gap), 2 * moved + 1) == depth_in(tree, 2 * key + 1)
+  claim depth_in(tree.with_key(gap), key_slot(moved)) == depth_in(tree, key_slot(key))
 
   built_key_is_under_built_root(tree, key)
   if tree is :node(left, _, right) {
@@ -133,11 +133,11 @@ pub proof fn removal_leaves_other_key(history: History, tree: Tree, removed: Int
 
   spec after = tree.without_key(removed)
   spec moved = key_after_removal(key, removed)
-  claim depth(after.nodes(), 2 * moved + 1) <= depth(tree.nodes(), 2 * key + 1)
+  claim depth(after.nodes(), key_slot(moved)) <= depth(tree.nodes(), key_slot(key))
   claim if tree.levels()[key] == 0 { after.levels()[moved] == 0 }
 
-  depth_is_stored(tree, 2 * key + 1)
-  depth_is_stored(after, 2 * moved + 1)  // The lists match the tree afterward too.
+  depth_is_stored(tree, key_slot(key))
+  depth_is_stored(after, key_slot(moved))  // The lists match the tree afterward too.
   removal_only_lifts(tree, removed, key)
 }
 
@@ -147,7 +147,7 @@ proof fn removal_only_lifts(tree: Tree, removed: Int, key: Int) {
 
   spec after = tree.without_key(removed)
   spec moved = key_after_removal(key, removed)
-  claim depth_in(after, 2 * moved + 1) <= depth_in(tree, 2 * key + 1)
+  claim depth_in(after, key_slot(moved)) <= depth_in(tree, key_slot(key))
   claim if tree.levels()[key] == 0 { after.levels()[moved] == 0 }
 
   if tree.levels()[key] == 0 { built_key_is_under_built_root(tree, key) }

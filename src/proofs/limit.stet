@@ -77,7 +77,7 @@ proof fn depth_is_within_levels(tree: Tree, slot: Int) {
 
   if tree is :node(left, _, right) {
     depth_is_within_levels(left, slot)
-    depth_is_within_levels(right, slot - 2 * left.size() - 2)
+    depth_is_within_levels(right, slot - gap_slot(left.size() + 1))
   }
 }
 
@@ -89,15 +89,15 @@ spec fn deepest_slot(nodes: [Int]) -> Int {
   left = nodes[1..1 + left_size]
   right = nodes[1 + left_size..]
   if height(left) >= height(right) { return deepest_slot(left) }
-  2 * left_size + 2 + deepest_slot(right)
+  gap_slot(left_size + 1) + deepest_slot(right)
 }
 
 // So the limit starts from what a lookup really took, and not from anything looser.
 pub proof fn height_is_greatest_depth(nodes: [Int]) {
   require is_tree(nodes)
   decreases nodes.size
-  claim every slot in 0..=2 * nodes.size { depth(nodes, slot) <= height(nodes) }
-  claim 0 <= deepest_slot(nodes) <= 2 * nodes.size
+  claim every slot in 0..=gap_slot(nodes.size) { depth(nodes, slot) <= height(nodes) }
+  claim 0 <= deepest_slot(nodes) <= gap_slot(nodes.size)
     and depth(nodes, deepest_slot(nodes)) == height(nodes)
 
   if nodes.first() is some(left_size) {

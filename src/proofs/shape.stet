@@ -63,7 +63,7 @@ proof fn removal_is_stored(tree: Tree, key: Int) {
 
 pub proof fn every_depth_is_within_limit(balance: Balance, shape: Shape) {
   require balance.fits(shape)
-  claim every slot in 0..=2 * shape.nodes.size {
+  claim every slot in 0..=gap_slot(shape.nodes.size) {
     depth(shape.nodes, slot) <= balance.history.limit()
   } by {
     tree_gives_lists(shape.nodes, balance.levels)
@@ -82,7 +82,7 @@ proof fn insert_spares_others(before: Balance, nodes: [Int], after: Balance, gap
 
   tree_gives_lists(nodes, before.levels)
   placed = tree.with_key(gap).nodes()
-  prove every slot in 0..=2 * placed.size {
+  prove every slot in 0..=gap_slot(placed.size) {
     depth(placed, slot) <= depth(nodes, slot_before_insert(slot, gap)) + 1
   } by {
     limit.insert_adds_at_most_one(before.history, tree, gap, slot)
@@ -91,7 +91,7 @@ proof fn insert_spares_others(before: Balance, nodes: [Int], after: Balance, gap
   prove every key in 0..nodes.size {
     if before.is_built(key) {
       after.is_built(key_after_insert(key, gap))
-        and depth(placed, 2 * key_after_insert(key, gap) + 1) == depth(nodes, 2 * key + 1)
+        and depth(placed, key_slot(key_after_insert(key, gap))) == depth(nodes, key_slot(key))
     }
   } by {
     if before.is_built(key) {
@@ -112,8 +112,8 @@ proof fn removal_spares_others(before: Balance, nodes: [Int], after: Balance, re
   tree_gives_lists(nodes, before.levels)
   prove every key in 0..nodes.size {
     if key != removed {
-      depth(tree.without_key(removed).nodes(), 2 * key_after_removal(key, removed) + 1)
-          <= depth(nodes, 2 * key + 1)
+      depth(tree.without_key(removed).nodes(), key_slot(key_after_removal(key, removed)))
+          <= depth(nodes, key_slot(key))
         and (after.is_built(key_after_removal(key, removed)) or not before.is_built(key))
     }
   } by {

@@ -4,8 +4,8 @@ part of traffic
 
 proof fn slots_add_up(weights: [Int], keys: [Int], gaps: [Int]) {
   require gaps.size == keys.size + 1 and weights.size == keys.size + gaps.size
-  require every i, weight in keys { weights[2 * i + 1] == weight }
-  require every i, weight in gaps { weights[2 * i] == weight }
+  require every i, weight in keys { weights[key_slot(i)] == weight }
+  require every i, weight in gaps { weights[gap_slot(i)] == weight }
   decreases keys.size
   claim weights.sum() == keys.sum() + gaps.sum()
 

@@ -66,5 +66,5 @@ pub spec fn Index.is_reviewed_after_lookup(self, before: Index, comparisons: Int
 pub spec fn Index.is_reviewed_after_insert(self, before: Index, gap: Int) -> Bool {
   nodes = before.balance.placed(before.shape, gap)
   @is_any_rebuild_justified(before, nodes)
-    and @is_reviewed_on_time(before, nodes, depth(nodes, 2 * gap + 1))
+    and @is_reviewed_on_time(before, nodes, depth(nodes, key_slot(gap)))
 }
