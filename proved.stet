@@ -104,7 +104,7 @@ pub fn rename_keeps_others<K: Owned + Copy>(edit map: DemandMap<K, Int>, from: K
 }
 
 // Short of a rebuild, an insert adds at most one comparison to any hit or miss, and none for a key
-// from the last build. It leaves the stats alone.
+// from the last build or rebuild that made a new tree. It leaves the stats alone.
 pub fn insert_spares_others<K: Owned + Copy>(
   edit map: DemandMap<K, Int>,
   key: K,
@@ -125,7 +125,7 @@ pub fn insert_spares_others<K: Owned + Copy>(
   _ = map.insert(key, 0, weight)
 }
 
-// A removal makes no other key in the map dearer, and a key from the last build is still one.
+// A removal makes no other key in the map dearer, and a key from the last new tree is still one.
 pub fn removal_spares_others<K: Owned + Copy>(edit map: DemandMap<K, Int>, key: K, other: K) {
   spec is_other = (old map).has_total_order() and not (old map).is_same_key(key, other)
 
@@ -139,7 +139,7 @@ pub fn removal_spares_others<K: Owned + Copy>(edit map: DemandMap<K, Int>, key: 
 }
 
 // A rename adds at most one comparison for any other key in the map, and none for one from the last
-// build.
+// new tree.
 pub fn rename_spares_others<K: Owned + Copy>(
   edit map: DemandMap<K, Int>,
   from: K,
@@ -269,10 +269,15 @@ fn call_every_method<K: Owned + Copy>(edit map: DemandMap<K, Int>, key: K) {
   _ = map.has(key)
   _ = map.peek(key)
   _ = map.comparisons_for(key)
+  _ = map.size()
+  _ = map.entries()
   _ = map.range(key, key)
+  _ = map.rank(key)
   _ = map.report()
   _ = map.rebuild()
+  _ = map.stats()
   _ = map.weights()
+  _ = map.total_weight()
   _ = map.fade()
   _ = map.insert(key, 0)
   map.rename(key, key)

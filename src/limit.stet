@@ -7,7 +7,8 @@ import ./shape { depth, is_tree }
 import ./traffic { gap_slot, key_slot }
 import ./tree { Tree, mended, tree_of }
 
-// The most comparisons that a lookup took just after the tree was built, and the keys added since.
+// The most comparisons that a lookup took just after the last new tree was built, and the number of
+// keys that have been added or moved since, including any that were removed again.
 pub spec data History { built_height: Int, added: Int }
 
 pub spec fn History.limit(self) -> Int { @built_height + 2 * ceil_log2(@added + 1) }

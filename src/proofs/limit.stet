@@ -9,12 +9,12 @@ spec fn is_layered(tree: Tree) -> Bool {
   :node(left, level, right) = tree else return true
   is_layered(left)
     and is_layered(right)
-    and (level == 0 or (is_below(left, level) and is_below(right, level) and level > 0))
+    and (level == 0 or (can_hang_under(left, level) and can_hang_under(right, level) and level > 0))
 }
 
 spec fn is_added(tree: Tree) -> Bool { tree is :empty or tree.level() > 0 }
 
-spec fn is_below(tree: Tree, level: Int) -> Bool { is_added(tree) and tree.level() < level }
+spec fn can_hang_under(tree: Tree, level: Int) -> Bool { is_added(tree) and tree.level() < level }
 
 spec fn built_height(tree: Tree) -> Int {
   claim result >= 0
