@@ -85,7 +85,7 @@ pub fn Index.record(edit self, search: Search) {
     @lookups_since_fade += 1
   }
 
-  @traffic.add(search.place, 1)
+  @traffic.count_lookup(search.place)
   @stats.comparisons += search.comparisons
   match search.place {
     :key(_) => @stats.hits += 1

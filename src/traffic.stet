@@ -52,13 +52,13 @@ pub fn Traffic.new(keys: [Weight], gaps: [Weight]) -> Traffic {
 
 pub fn Traffic.key_count(self) -> Size { @weights.size / 2 }
 
-pub fn Traffic.add(edit self, place: Place, weight: Weight) {
+pub fn Traffic.count_lookup(edit self, place: Place) {
   require place.slot() < @weights.size
-  claim @weights == (old @weights).with_item_at(place.slot(), old @weights[place.slot()] + weight)
-  claim @total == old @total + weight
+  claim @weights == (old @weights).with_item_at(place.slot(), old @weights[place.slot()] + 1)
+  claim @total == old @total + 1
 
-  @weights[place.slot()] += weight
-  @total += weight
+  @weights[place.slot()] += 1
+  @total += 1
 }
 
 // Puts a new key in a gap. Nothing says where in the gap its misses fell, so each side gets half.

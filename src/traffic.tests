@@ -6,8 +6,8 @@ test "keys and gaps alternate" {
 
 test "weight is added to just one place" {
   var traffic = Traffic.new([10, 20], [1, 2, 3])
-  traffic.add(:key(1), 1)
-  traffic.add(:gap(1), 5)
+  traffic.count_lookup(:key(1))
+  for _ in 0..5 { traffic.count_lookup(:gap(1)) }
   expect traffic.weights == [1, 10, 7, 21, 3] and traffic.total == 42
 }
 
