@@ -24,7 +24,7 @@ None.
 - If a split gap's weight is odd, the lower gap gets the extra 1.
 - The limit of 2^62 goes by the current weights, and lookups can take them past it. Lookups and renames still work then, but the map takes no new key, and `of` refuses its `weights()`, until a fade makes room.
 - Only the comparisons of lookups, and the depth of each new key once it's placed, count toward the next review. That review judges the tree with the key in place. A removal, a rename or a fade never starts one.
-- Each review starts that count again, whether or not it rebuilds, and so does `rebuild()`.
+- Each review starts that count again, whether or not it rebuilds, and so does `rebuild()`. Nothing else does.
 - Every fade starts the count toward the next fade again, including one by hand, and nothing else does.
 - A `get` or `has` that finds that the count has already reached `fade_every` fades once, first. So its own 1 isn't faded, it's the first of the next count, and a review that it makes due judges the faded weights. No other call fades by itself, even a removal that shortens the interval.
 - Only lookups, rebuilds and fades change `stats()`, and only a rebuild changes its label. It counts a rebuild that keeps the current tree, as approximate, and a fade that drops nothing. Its `faded_weight` is an i128, and stays exact past 2^63.

@@ -51,13 +51,13 @@ Only `get` and `has` count as lookups.
 | `report()` | Gives the current cost, the cost after a rebuild and the saving, labeled `:exact` or `:approximate`. |
 | `rebuild()` | Rebuilds now, whatever the saving, and returns that report. If an approximate tree would cost more, it keeps the current one and saves 0. |
 | `fade(keep)` | Cuts every weight to `keep` percent of itself, rounded down, and returns the weight that it dropped. |
-| `stats()` | Gives the hits, misses, comparisons, rebuilds, fades and faded weight so far, and the last build's label. These never fade. |
+| `stats()` | Gives the `hits`, `misses`, `comparisons`, `rebuilds`, `fades` and `faded_weight` so far, and the label of the `last_build`. These counts never fade. |
 | `weights()`, `total_weight()` | Give the current weights, which you can pass to `of` to start another map, or their sum. |
 
 ## Options
 | Option | Default | What it does |
 |-|-|-|
-| `rebuild_above` | `:percent(5)` | Sets the threshold, as `:percent(p)` of the current cost or as `:comparisons(n)`. `:manual` turns reviews off. |
+| `rebuild_above` | `:percent(5)` | Sets the threshold, as `:percent(p)` of the current cost or as `:comparisons(n)`. `:manual` turns off reviews, and so automatic rebuilds. |
 | `review_every` | It grows with the map. | Sets the comparisons between reviews. For n keys, the default is n² up to `exact_limit` and 64n above it, and at least 1,000. |
 | `exact_limit` | 2,000 | Sets the most keys that get an exact build. |
 | `fade_every` | `:never` | Sets the lookups between automatic fades, even with a `:manual` threshold. Give `:lookups(n)`, with n at least 1, or `:automatic`, which is four for each key in the map, and at least 1,000. |
@@ -86,7 +86,7 @@ fn main() {
 ```
 
 ## The limit on a lookup
-Keys may arrive in any order, since new ones are kept balanced below the built tree until the next one is made. A rename that takes a key past another *moves* it there too. Any other rename leaves the key in its place.
+Keys may arrive in any order, since new ones are kept balanced in the gaps of the tree that was built. A rename that takes a key past another *moves* it, and it's then placed as a new key is. Any other rename leaves the key in its place.
 
 So no hit or miss takes more than D + 2 × ⌈log₂(m + 1)⌉ comparisons. D is the most that any lookup took just after the last build or rebuild that made a new tree, and m counts the keys added or moved since, including any that were removed again.
 
@@ -119,8 +119,8 @@ Load many entries with `of`, since each insert shifts the entries after it.
 - **Each lookup is counted once.** It searches the tree once, and adds 1 to the key that you asked for, or to the gap that it falls in, and to no other. `stats()` gains that hit or miss, with its comparisons.
 - **No weight is lost.** Inserts, removals, renames and fades change the weights as the table says. The total weight plus the faded weight always equals the weights that the map started with, plus those of the keys added since, plus the hits and misses.
 - **Reports are true.** Their costs are those of the real trees. A rebuild saves just what was reported, and never raises the cost. `rebuild` makes the tree that a new map would have, unless that would cost more.
-- **The map rebuilds itself just when a review finds a saving above your threshold.** Reviews fall due as `review_every` says.
-- **Fades come as `fade_every` says,** and change no lookup's comparisons. They never make a key or a gap heavier, or put a lighter one ahead of a heavier one.
+- **The map rebuilds itself just when a review finds a saving above your threshold.** Reviews fall due as `review_every` says, by the count that NOTES.md describes.
+- **Fades come as `fade_every` says,** and change no lookup's comparisons. `stats()` counts each, with the weight that it dropped. They never make a key or a gap heavier, or put a lighter one ahead of a heavier one.
 - **The limit on a lookup holds** after any calls, with any weights and options.
 - **A change costs other lookups little.** Short of a rebuild, an insert adds at most one comparison to any hit or miss, and a rename adds at most one for any other key in the map. Neither adds any for a key that's been there, unmoved, since the last new tree. A removal makes no other key dearer.
 
